@@ -1,0 +1,15 @@
+# Notes
+
+## Open questions about the spec
+- It doesn't say how blocks are told apart. Here each block is its own strand, and the caller hands
+  them back separately and in order. A repeat that spans two blocks isn't covered.
+- It doesn't name an alphabet or a block length, so the caller chooses both.
+
+## Rules that must always hold
+1. However often stretches of the chosen length are repeated in a block, even inside earlier
+   repeats, I get my data back exactly.
+2. The count of repeats that I'm given is the number that happened.
+3. No block that I'm asked to store has a doubled stretch of the chosen length.
+4. Every string without a doubled stretch has a number of its own, and no number is skipped.
+5. A block that reduces to the wrong length is rejected. I'm never given a guess.
+6. Decoding takes no more memory for a billion repeats than for none.
