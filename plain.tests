@@ -1,5 +1,6 @@
 // Slow and obvious versions, written from the words of SPEC.md. They call none of the real code.
 
+import big { Nat }
 import random
 
 // Returns where a stretch of this length is first followed by a copy of itself.
@@ -41,4 +42,39 @@ pub fn all_strings(alphabet: [u8], size: Size) -> List<List<u8>> {
   }
 
   strings
+}
+
+// Whether the highest digit comes `length` times in a row, after the first `length` digits.
+pub fn has_full_run(digits: [u8], radix: Int, length: Size) -> Bool {
+  digits[length..].contains(List.filled(length, u8(radix - 1)))
+}
+
+// Numbers the digit strings that have no full run. Unlike the real code, it keeps a count for each
+// length of run that may be under way.
+pub type Counts { radix: Int, length: Size, endings: List<List<Nat>> }
+
+// `endings[place][run]` counts the ways to go on from a place, after `run` highest digits.
+pub fn Counts.new(radix: Int, length: Size, size: Size) -> Counts {
+  var endings = List.filled(size + 1, List.filled(length + 1, Nat.zero()))
+  endings[size][..length].fill(Nat.from_u64(1))
+  for place in reverse 0..size {
+    lower = endings[place + 1][0].mul(Nat.from_u64(u64(radix - 1)))
+    for run in 0..length {
+      endings[place][run] = lower.add(endings[place + 1][if place < length { 0 } else { run + 1 }])
+    }
+  }
+
+  Counts { radix, length, endings }
+}
+
+pub fn Counts.total(self) -> Nat { @endings[0][0] }
+
+// Counts the valid strings that come before this one.
+pub fn Counts.number_of(self, digits: [u8]) -> Nat {
+  var number = Nat.zero()
+  for place, digit in digits {
+    number = number.add(@endings[place + 1][0].mul(Nat.from_u64(digit)))
+  }
+
+  number
 }
