@@ -24,21 +24,40 @@ const tile_bytes = 4 * tile_limbs
 
 type Tile = [u32; tile_limbs]
 
+// Quotients are estimated in fixed point. The 9 bits above the point hold up to the largest radix.
+const fraction_bits = 55
+const whole_bits = 64 - fraction_bits
+
+// A fixed-point quotient is at least `low`, and less than `high`.
+data Bounds { low: u64, high: u64 }
+
+// What's needed to estimate a place's digit without long arithmetic.
+data Place {
+  shift: Int,  // Shifting the weight right by this leaves `fraction_bits` bits. It may be negative.
+  top: u64,  // The bits that are left.
+  ratio: Bounds,  // The weight of the place before, divided by this one's.
+}
+
 pub type Numbering {
   pub readonly count: Nat,  // How many valid strings there are.
 
   // `columns[c][place]` is tile c of that place's weight. Weights shrink along the string, and a
   // column stops where only zeros are left.
   columns: List<List<Tile>>,
+  places: List<Place>,
 }
 
 pub fn Numbering.new(radix: Radix, repeat_length: Size, size: Size) -> Numbering {
   require 1 <= repeat_length <= size <= max_size
 
   counts = count_endings(radix, repeat_length, size)
-  var columns = List<List<Tile>>()
-  for weight in reverse counts[..size] { add_to_columns(edit columns, weight) }
-  Numbering { count: counts[size], columns }
+  var columns = List<List<Tile>>(), places = List<Place>()
+  for length in reverse 0..size {
+    add_to_columns(edit columns, counts[length])
+    places.push(Place.new(counts[length], counts[length + 1]))
+  }
+
+  Numbering { count: counts[size], columns, places }
 }
 
 // Returns, for each length up to `size`, how many valid ways there are to end a string with that
@@ -78,6 +97,26 @@ fn add_to_columns(edit columns: List<List<Tile>>, weight: Nat) {
   }
 }
 
+fn Place.new(weight: Nat, weight_before: Nat) -> Place {
+  shift = weight.bit_length() - fraction_bits
+  top = shifted(weight, shift)
+  Place { shift, top, ratio: Bounds.of_quotient(shifted(weight_before, shift), top) }
+}
+
+fn shifted(number: Nat, shift: Int) -> u64 {
+  moved = if shift >= 0 { number.shr(shift) } else { number.shl(-shift) }
+  moved.to_u64() else panic("a weight is at most 256 times the next")
+}
+
+// Bounds the quotient of two numbers, given each of them rounded down.
+inline fn Bounds.of_quotient(dividend: u64, divisor: u64) -> Bounds {
+  Bounds { low: divide(dividend, divisor + 1), high: divide(dividend + 1, divisor) + 1 }
+}
+
+inline fn divide(dividend: u64, divisor: u64) -> u64 {
+  (dividend >> whole_bits).div_wide(dividend <<% fraction_bits, divisor).0
+}
+
 // The spare tile takes the carry out of the last column.
 pub fn Numbering.number_size(self) -> Size { (@columns.size + 1) * tile_bytes }
 
@@ -86,6 +125,88 @@ pub simd fn Numbering.number_of(self, digits: [u8]) -> List<u8> {
   var number = List.filled(@number_size(), u8(0))
   @add_weighted(edit number, digits, 0, 1)
   number
+}
+
+// Returns the string that has this number, which has to be less than `count`.
+//
+// Each digit is what's left of the number divided by the place's weight. As in Lehmer's GCD, the
+// top bits settle a batch of digits, and only then is the long number brought up to date.
+pub simd fn Numbering.digits_of(self, take number: List<u8>) -> List<u8> {
+  require number.size == @number_size()
+
+  var rest = number, digits = List.filled(@places.size, u8(0)), start = 0
+  while start < digits.size {
+    count = estimate_digits(rest, @places[start..], edit digits[start..])
+    if count > 0 {
+      @add_weighted(edit rest, digits[start..start + count], start, -1)
+      start += count
+    } else {
+      digits[start] = @take_exact_digit(edit rest, start)
+      start += 1
+    }
+  }
+
+  digits
+}
+
+// Writes as many digits as the top bits of `rest` make certain, and returns how many that is.
+//
+// After a digit, the quotient's fraction is the new rest over that place's weight. Multiplying it
+// by the next ratio gives the next quotient. The bounds drift apart, until they differ in a digit.
+inline fn estimate_digits(rest: [u8], places: [Place], edit digits: [u8]) -> Size {
+  require digits.size == places.size, places.size > 0
+
+  var quotient = first_quotient(rest, places[0]), count: Size = 0
+  while quotient.low >> fraction_bits == quotient.high >> fraction_bits {
+    digits[count] = u8(quotient.low >> fraction_bits)
+    count += 1
+    if count == places.size { break }
+    ratio = places[count].ratio
+    quotient = Bounds {
+      low: (quotient.low <<% whole_bits).mul_high(ratio.low),
+      high: (quotient.high <<% whole_bits).mul_high(ratio.high) + 1,
+    }
+  }
+
+  count
+}
+
+// Bounds (rest + 1/2) / weight. The half changes no digit, but without it the last quotients would
+// be whole numbers, which bounds can never settle.
+inline fn first_quotient(rest: [u8], place: Place) -> Bounds {
+  top = if place.shift < 0 {
+    (2 * rest.load_le64(0) + 1) << (-place.shift - 1)
+  } else {
+    at = place.shift >> 3
+    bit = place.shift & 7
+    (rest.load_le64(at) >> bit) | (rest.load_le64(at + 8) <<% 1 <<% (63 - bit))
+  }
+
+  Bounds.of_quotient(top, place.top)
+}
+
+// Divides `rest` by a place's weight, when the quotient is too near a whole number to estimate.
+fn Numbering.take_exact_digit(self, edit rest: [u8], place: Size) -> u8 {
+  var digit = u8(first_quotient(rest, @places[place]).low >> fraction_bits)
+  @add_weighted(edit rest, [digit], place, -1)
+  while not @is_below_weight(rest, place) {
+    @add_weighted(edit rest, [1], place, -1)
+    digit += 1
+  }
+
+  digit
+}
+
+fn Numbering.is_below_weight(self, number: [u8], place: Size) -> Bool {
+  for limb in reverse 0..number.size / 4 {
+    column = limb / tile_limbs
+    is_stored = column < @columns.size and place < @columns[column].size
+    of_weight = if is_stored { @columns[column][place][limb % tile_limbs] } else { 0 }
+    of_number = number.load_le32(4 * limb)
+    if of_number != of_weight { return of_number < of_weight }
+  }
+
+  false
 }
 
 // Adds to `number` each digit times its weight and `sign`. The first digit is in place `start`.

@@ -3,6 +3,10 @@ import ./plain
 
 fn to_nat(number: [u8]) -> Nat { Nat.from_bytes(number.reversed()) }
 
+fn Numbering.to_number(self, nat: Nat) -> List<u8> {
+  (nat.padded_bytes(@number_size()) else panic("the number is too large")).reversed()
+}
+
 // Returns the valid strings in dictionary order.
 fn valid_strings(radix: Radix, repeat_length: Size, size: Size) -> List<List<u8>> {
   strings = plain.all_strings(List.filled_by(radix, i => u8(i)), size)
@@ -49,6 +53,7 @@ test "short strings are numbered in dictionary order, with no gaps" {
       for position, digits in strings {
         number = numbering.number_of(digits)
         expect to_nat(number) == Nat.from_u64(u64(position))
+        expect numbering.digits_of(number) == digits
       }
     }
   }
@@ -66,6 +71,28 @@ test "long strings are numbered as in the plain version" (seed: u64) {
       digits = any_valid_string(radix, repeat_length, size, edit rng)
       number = numbering.number_of(digits)
       expect to_nat(number) == counts.number_of(digits)
+      expect numbering.digits_of(number) == digits
+    }
+  }
+}
+
+// These are the numbers whose quotients can't be estimated.
+test "numbers on either side of each weight get the right strings" {
+  (radix, size) = each((2, 400), (3, 180), (4, 140), (255, 40), (256, 70))
+  repeat_length = each(1, 2, 3, size / 3, size)
+  numbering = Numbering.new(radix, repeat_length, size)
+  one = Nat.from_u64(1)
+  for weight in count_endings(radix, repeat_length, size) {
+    for nat in [
+      weight.checked_sub(one) else panic("a weight is positive"),
+      weight,
+      weight.add(one),
+    ] {
+      if nat.compare(numbering.count) >= 0 { continue }
+      digits = numbering.digits_of(numbering.to_number(nat))
+      expect digits.all(digit => digit < radix)
+      expect not plain.has_full_run(digits, radix, repeat_length)
+      expect to_nat(numbering.number_of(digits)) == nat
     }
   }
 }
