@@ -25,12 +25,13 @@ BadCode is Shown {
 }
 
 // Why something couldn't be encoded.
-pub type DoesNotFit = number_too_large
+pub type DoesNotFit = number_too_large | wrong_data_size(given: Size, wanted: Size)
 
 DoesNotFit is Shown {
   fn text(self) -> Text {
     match self {
       :number_too_large => "the number isn't less than the count of blocks"
+      :wrong_data_size(given, wanted) => "a block's data size is {wanted}, and not {given}"
     }
   }
 }
@@ -40,6 +41,7 @@ pub type Rejected =
   | too_short(Size)  // It reduces to only this many letters.
   | too_long
   | unknown_letter(u8)
+  | unused_block  // It reduces to a block whose number is too large for data_size bytes.
 
 Rejected is Shown {
   fn text(self) -> Text {
@@ -47,16 +49,19 @@ Rejected is Shown {
       :too_short(size) => "it reduces to {size.with_noun("letter", "letters")}, which is too few"
       :too_long => "it reduces to too many letters"
       :unknown_letter(byte) => "it has the byte {byte}, which isn't in the alphabet"
+      :unused_block => "it reduces to a block that no data is encoded as"
     }
   }
 }
 
+pub data Decoded { data: List<u8>, repeats: Int }
 pub data DecodedNumber { number: Nat, repeats: Int }
 
 // Copies of a Code share its table.
 pub type Code {
   pub readonly repeat_length: Size,
   pub readonly block_size: Size,  // How many letters an encoded block has.
+  pub readonly data_size: Size,   // How many bytes it holds.
   alphabet: Alphabet,
   numbering: Frozen<Numbering>,
 } where 1 <= repeat_length <= block_size
@@ -68,12 +73,20 @@ pub fn Code.new(alphabet: [u8], repeat_length: Int, block_size: Int) -> Code fai
   if not (1 <= block_size <= numbering.max_size) { fail :bad_block_size(block_size) }
   if not (1 <= repeat_length <= block_size) { fail :bad_repeat_length(repeat_length) }
 
-  Code {
-    repeat_length,
-    block_size,
-    alphabet: letters,
-    numbering: Frozen.of(Numbering.new(letters.radix, repeat_length, block_size)),
-  }
+  numbered = Numbering.new(letters.radix, repeat_length, block_size)
+  data_size = (numbered.count.bit_length() - 1) / 8
+  Code { repeat_length, block_size, data_size, alphabet: letters, numbering: Frozen.of(numbered) }
+}
+
+// Returns the block for exactly data_size bytes, which are read as a little-endian number.
+pub fn Code.encode_block(self, data: [u8]) -> List<u8> fails DoesNotFit {
+  if data.size != @data_size { fail :wrong_data_size(data.size, @data_size) }
+  @block_for(data)
+}
+
+// Removes a received block's repeats, and returns its data.
+pub fn Code.decode_block(self, received: [u8]) -> Decoded fails Rejected {
+  @data_of(@reduce(received))
 }
 
 // Returns how many strings of block_size letters have no doubled stretch.
@@ -87,8 +100,7 @@ pub fn Code.encode_number(self, number: Nat) -> List<u8> fails DoesNotFit {
 
 // Removes a received block's repeats, and returns its number.
 pub fn Code.decode_number(self, received: [u8]) -> DecodedNumber fails Rejected {
-  var reducer = Reducer.new(@repeat_length, @block_size)
-  reducer.push(received)
+  reducer = @reduce(received)
   DecodedNumber { number: Nat.from_bytes(@number_of(reducer).reversed()), repeats: reducer.repeats }
 }
 
@@ -97,6 +109,19 @@ fn Code.block_for(self, number: [u8]) -> List<u8> {
   var padded = List.filled(@numbering.number_size(), u8(0))
   padded[..number.size].copy_from(number)
   @alphabet.to_letters(@numbering.digits_of(padded), @repeat_length)
+}
+
+fn Code.reduce(self, received: [u8]) -> Reducer {
+  var reducer = Reducer.new(@repeat_length, @block_size)
+  reducer.push(received)
+  reducer
+}
+
+fn Code.data_of(self, reducer: Reducer) -> Decoded fails Rejected {
+  var number = @number_of(reducer)
+  if number[@data_size..].any(byte => byte != 0) { fail :unused_block }
+  number.truncate(@data_size)
+  Decoded { data: number, repeats: reducer.repeats }
 }
 
 // Returns the little-endian number of the block that the reducer is left with.
@@ -109,4 +134,25 @@ fn Code.number_of(self, reducer: Reducer) -> List<u8> fails Rejected {
     else fail :unknown_letter(@alphabet.first_unknown(root) else panic("to_digits found one"))
 
   @numbering.number_of(digits)
+}
+
+// Decodes blocks that arrive in pieces. It keeps about block_size + repeat_length bytes of each,
+// however long its repeats have made it.
+pub type Decoder { code: Code, reducer: Reducer }
+
+pub fn Decoder.new(code: Code) -> Decoder {
+  Decoder { code, reducer: Reducer.new(code.repeat_length, code.block_size) }
+}
+
+// Takes the next letters of the current block. Any fault in them is reported by `finish`.
+pub fn Decoder.push(edit self, letters: [u8]) {
+  claim never allocates
+
+  @reducer.push(letters)
+}
+
+// Ends the current block, and returns its data. The next push starts a new one, even if this fails.
+pub fn Decoder.finish(edit self) -> Decoded fails Rejected {
+  finished = replace(edit @reducer, Reducer.new(@code.repeat_length, @code.block_size))
+  @code.data_of(finished)
 }

@@ -1,3 +1,4 @@
+import random
 import ./plain
 
 fn nat(number: Size) -> Nat { Nat.from_u64(u64(number)) }
@@ -55,4 +56,84 @@ test "every short string is decoded or rejected as its root says" {
 test "a byte outside the alphabet is rejected" {
   code = Code.new("ACGT", 2, 5)
   expect code.decode_number(each("NACGT", "ACGTN", "ACNGNGT")) fails :unknown_letter('N')
+}
+
+test "a block holds as many whole bytes as the count allows" {
+  // With no room for a repeat, every string is a block.
+  expect Code.new("ACGT", 8, 8).data_size == 2
+  expect Code.new("ACGT", 4, 8).data_size == 1
+  expect Code.new("ACGT", 3, 150).data_size == 37
+  expect Code.new("01", 1, 1000).data_size == 0
+}
+
+test "a block's data is its number, lowest byte first" {
+  code = Code.new("ACGT", 2, 10)
+  expect code.encode_block([1, 2]) == code.encode_number(nat(0x0201))
+  expect code.decode_block(code.encode_number(nat(0xffff)))
+    == Decoded { data: [255, 255], repeats: 0 }
+  expect code.decode_block(code.encode_number(nat(0x10000))) fails :unused_block
+  expect code.encode_block([1]) fails :wrong_data_size(1, 2)
+  expect code.encode_block([1, 2, 3]) fails :wrong_data_size(3, 2)
+}
+
+fn any_code(edit rng: random.Rng) -> Code {
+  var bytes = List.filled_by(256, i => u8(i))
+  rng.shuffle(edit bytes)
+  radix = [2, 4, 256, rng.between(3, 255)][rng.below(4)]
+  size = rng.between(1, 250)
+  Code.new(bytes[..radix], rng.between(1, min(size, [3, 8, 250][rng.below(3)])), size)
+}
+
+test "data survives repeats, and they're counted" (seed: u64, times: u8) {
+  var rng = random.new(seed)
+  code = any_code(edit rng)
+  size = code.data_size
+  for data in [rng.bytes(size), List.filled(size, u8(0)), List.filled(size, u8(255))] {
+    block = code.encode_block(data)
+    expect block.size == code.block_size
+    expect plain.find_doubled(block, code.repeat_length) is none
+
+    received = plain.stutter(block, code.repeat_length, times, edit rng)
+    expect code.decode_block(received) == Decoded { data, repeats: times }
+  }
+}
+
+test "a lost or added letter is rejected, with or without repeats" (seed: u64, times: u8) {
+  var rng = random.new(seed)
+
+  // With a repeat length of 1, an added letter could be a repeat.
+  code = Code.new("ACGT", rng.between(2, 6), 60)
+  received =
+    plain.stutter(code.encode_block(rng.bytes(code.data_size)), code.repeat_length, times, edit rng)
+  at = rng.below(received.size)
+  lost = concat([received[..at], received[at + 1..]])
+  added = concat([received[..at], "G", received[at..]])
+  for damaged in [lost, added] {
+    expect code.decode_block(damaged) fails :too_short(_) | :too_long
+  }
+}
+
+test "a Decoder takes a block in pieces, and starts afresh after each" {
+  code = Code.new("ACGT", 3, 20)
+  var rng = random.new(1), decoder = Decoder.new(code)
+  received = plain.stutter(code.encode_block("data"), 3, 40, edit rng)
+  for piece_size in [1, 2, 7, 64, 1000] {
+    for piece in received.chunks(piece_size) { decoder.push(piece) }
+    expect decoder.finish() == Decoded { data: copy "data".bytes, repeats: 40 }
+    expect decoder.finish() fails :too_short(0)
+
+    decoder.push("ACGT".repeat(100))
+    expect decoder.finish() fails :too_long
+  }
+}
+
+test "a million repeats are undone" {
+  code = Code.new("ACGT", 3, 20)
+  block = code.encode_block("data")
+  thousand = block[7..10].repeat(1000)
+  var decoder = Decoder.new(code)
+  decoder.push(block[..10])
+  for _ in 0..1000 { decoder.push(thousand) }
+  decoder.push(block[10..])
+  expect decoder.finish() == Decoded { data: copy "data".bytes, repeats: 1_000_000 }
 }
