@@ -9,6 +9,7 @@ pub module
 import big { Nat }
 import ./alphabet { Alphabet }
 import ./numbering { Numbering }
+import ./padding
 import ./reducer { Reducer }
 
 // Why a Code couldn't be made.
@@ -25,13 +26,14 @@ BadCode is Shown {
 }
 
 // Why something couldn't be encoded.
-pub type DoesNotFit = number_too_large | wrong_data_size(given: Size, wanted: Size)
+pub type DoesNotFit = number_too_large | wrong_data_size(given: Size, wanted: Size) | no_room
 
 DoesNotFit is Shown {
   fn text(self) -> Text {
     match self {
       :number_too_large => "the number isn't less than the count of blocks"
       :wrong_data_size(given, wanted) => "a block's data size is {wanted}, and not {given}"
+      :no_room => "this code's blocks are too small to hold a byte"
     }
   }
 }
@@ -50,6 +52,20 @@ Rejected is Shown {
       :too_long => "it reduces to too many letters"
       :unknown_letter(byte) => "it has the byte {byte}, which isn't in the alphabet"
       :unused_block => "it reduces to a block that no data is encoded as"
+    }
+  }
+}
+
+// Why a list of blocks isn't a message.
+pub type BadMessage =
+  | bad_block(index: Size, reason: Rejected)  // This is the first one that was rejected.
+  | no_end_marker
+
+BadMessage is Shown {
+  fn text(self) -> Text {
+    match self {
+      :bad_block(index, reason) => "block {index} was rejected: {reason}"
+      :no_end_marker => "the block that ends the message is missing"
     }
   }
 }
@@ -76,6 +92,33 @@ pub fn Code.new(alphabet: [u8], repeat_length: Int, block_size: Int) -> Code fai
   numbered = Numbering.new(letters.radix, repeat_length, block_size)
   data_size = (numbered.count.bit_length() - 1) / 8
   Code { repeat_length, block_size, data_size, alphabet: letters, numbering: Frozen.of(numbered) }
+}
+
+// Encodes a message of any size, as message.size / data_size + 1 blocks. They aren't labeled, so
+// the caller has to keep them apart and in order.
+pub fn Code.encode(self, message: [u8]) -> List<List<u8>> fails DoesNotFit {
+  if @data_size == 0 { fail :no_room }
+  tail_start = message.size.round_down(@data_size)
+  var blocks = message[..tail_start].chunks(@data_size).map(data => @block_for(data))
+  blocks.push(@block_for(padding.pad(message[tail_start..], @data_size)))
+  blocks
+}
+
+// Returns the message that `encode` was given, and the count of repeats in all of its blocks.
+pub fn Code.decode(self, blocks: [List<u8>]) -> Decoded fails BadMessage {
+  var message = List<u8>(), repeats = 0
+  for index, received in blocks {
+    block = @decode_block(received) catch reason { fail :bad_block(index, reason) }
+    repeats += block.repeats
+    if index == blocks.size - 1 {
+      message.extend(padding.unpad(block.data) else fail :no_end_marker)
+      return Decoded { data: message, repeats }
+    }
+
+    message.extend(block.data)
+  }
+
+  fail :no_end_marker
 }
 
 // Returns the block for exactly data_size bytes, which are read as a little-endian number.

@@ -137,3 +137,58 @@ test "a million repeats are undone" {
   decoder.push(block[10..])
   expect decoder.finish() == Decoded { data: copy "data".bytes, repeats: 1_000_000 }
 }
+
+test "a message survives repeats in each of its blocks" (message: List<u8>, seed: u64) {
+  var rng = random.new(seed)
+  code = Code.new("ACGT", rng.between(1, 5), rng.between(6, 40))
+  var blocks = code.encode(message), repeats = 0
+  expect blocks.size == message.size / code.data_size + 1
+  for edit block in blocks {
+    times = rng.below(6)
+    block = plain.stutter(block, code.repeat_length, times, edit rng)
+    repeats += times
+  }
+
+  expect code.decode(blocks) == Decoded { data: message, repeats }
+}
+
+test "a message that looks like padding keeps its size" {
+  code = Code.new("ACGT", 3, each(5, 13))
+  for size in 0..=7 {
+    for message in plain.all_strings([0x00, 0x80], size) {
+      expect code.decode(code.encode(message)).data == message
+    }
+  }
+}
+
+test "a message's first bad block is named" {
+  code = Code.new("ACGT", 3, 20)
+  var blocks = code.encode("a few blocks long")
+  blocks[3].push('A')
+  blocks[2].truncate(19)
+  expect code.decode(blocks) fails :bad_block(2, :too_short(19))
+}
+
+test "a message has to end with its marker" {
+  code = Code.new("ACGT", 3, 20)
+  blocks = code.encode("a few blocks long")
+  expect code.decode(blocks[..each(0..blocks.size)]) fails :no_end_marker
+
+  // The marker is always in the last block.
+  zeros = code.encode_block([0, 0, 0, 0])
+  expect code.decode([zeros]) fails :no_end_marker
+  expect code.decode(blocks + [zeros]) fails :no_end_marker
+}
+
+test "a code that holds no byte can't encode a message" {
+  code = Code.new("ACGT", 3, 3)
+  expect code.encode(each("", "a")) fails :no_room
+  expect code.decode([code.encode_block([])]) fails :no_end_marker
+}
+
+test "failures explain themselves" {
+  expect "{BadCode.bad_block_size(0)}" == "the block size 0 isn't from 1 to 4194304"
+  expect "{DoesNotFit.wrong_data_size(3, 2)}" == "a block's data size is 2, and not 3"
+  message = BadMessage.bad_block(2, :too_short(1))
+  expect "{message}" == "block 2 was rejected: it reduces to 1 letter, which is too few"
+}
