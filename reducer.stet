@@ -39,14 +39,26 @@ pub simd fn Reducer.push(edit self, letters: [u8]) {
   @buffer[@size..@size + head].copy_from(letters[..head])
   @size += head
 
-  for at in head..letters.size by window_size {
-    // Only the final run of zeros can still be dropped, so nothing can save a root this long.
-    if @size - @run > @max_size { return }
-    @push_window(letters[at..min(at + window_size, letters.size)])
+  // Only the final run of zeros can still be dropped, so give up once the rest is too long.
+  var at = head
+  while at < letters.size and @size - @run <= @max_size {
+    window = letters[at..min(at + window_size, letters.size)]
+    is_all_zeros = @push_window(window)
+    at += window.size
+    if is_all_zeros and at >= @repeat_length { at += @skip_repeats(letters[at - @repeat_length..]) }
   }
 }
 
-inline fn Reducer.push_window(edit self, window: [u8]) {
+// Counts the copies of its first stretch that `letters` goes on with, and returns their total size.
+// They would leave the buffer as it is, so a long stutter needn't pass through it.
+inline fn Reducer.skip_repeats(edit self, letters: [u8]) -> Size {
+  count = letters[@repeat_length..].common_prefix(letters).size / @repeat_length
+  @repeats += count
+  count * @repeat_length
+}
+
+// Returns whether all of the window's differences were zero.
+inline fn Reducer.push_window(edit self, window: [u8]) -> Bool {
   require window.size <= window_size
 
   @buffer[@size..@size + window.size].copy_from(window)
@@ -64,7 +76,7 @@ inline fn Reducer.push_window(edit self, window: [u8]) {
       @buffer[@size..@size + window.size - run_end].copy_from(window[run_end..])
     }
 
-    if run_end == window.size { return }
+    if run_end == window.size { return changes == 0 }
     at = next_set_bit(run_starts, run_end, window.size)
     @size += at - run_end
     @run = 0

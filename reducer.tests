@@ -72,3 +72,13 @@ test "a repeat is found at every place in a window" {
 test "a stream that's far too long stays within the buffer" {
   expect reduced("abc".repeat(10_000), each(1, 2, 4, 100), each(0, 1, 100)).root() is none
 }
+
+test "a long stutter is counted exactly, wherever it stops" {
+  repeat_length = each(1, 3, 64, 100)
+  stretch = List.filled_by(repeat_length, i => u8(i))
+  stutter = stretch.repeat(500 / repeat_length)
+  for size in 0..stutter.size by 7 {
+    letters = concat([stutter[..size], [u8(200)], stretch])
+    expect_plain_answer(reduced(letters, repeat_length, 400), letters)
+  }
+}
