@@ -5,13 +5,14 @@
 // undone by dropping that many letters from a run of zeros. What's left at the end is the *root*.
 
 import masks
+import ./roots
 
 // Letters are compared this many at a time, with a bit of a u64 for each.
 const window_size = 64
 
 pub type Reducer {
   repeat_length: Size,
-  max_size: Size,  // The longest root that the caller has a use for.
+  pub readonly max_size: Size,  // The longest root that the caller has a use for.
   buffer: List<u8>,
   size: Size = 0,  // How much of the buffer holds the root of the letters so far.
   run: Size = 0,   // How many zero differences that root ends with.
@@ -24,6 +25,22 @@ pub fn Reducer.new(repeat_length: Size, max_size: Size) -> Reducer {
   // A root can overshoot by an unfinished repeat, and a window is copied in before it's stripped.
   buffer = List.filled(max_size + repeat_length + window_size, u8(0))
   Reducer { repeat_length, max_size, buffer }
+}
+
+// Makes a Reducer, and pushes the letters to it.
+pub fn Reducer.of(letters: [u8], repeat_length: Size, max_size: Size) -> Reducer {
+  require repeat_length >= 1
+
+  spec root = roots.root(letters, repeat_length)
+
+  tested claim match result.root() {
+    some(found) => found == root and root.size + result.repeats * repeat_length == letters.size
+    none => root.size > max_size
+  }
+
+  var reducer = Reducer.new(repeat_length, max_size)
+  reducer.push(letters)
+  reducer
 }
 
 // Returns the root of all the letters so far, or none if it's longer than max_size.

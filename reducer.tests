@@ -1,12 +1,6 @@
 import random
 import ./plain
 
-fn reduced(letters: [u8], repeat_length: Size, max_size: Size) -> Reducer {
-  var reducer = Reducer.new(repeat_length, max_size)
-  reducer.push(letters)
-  reducer
-}
-
 fn expect_plain_answer(reducer: Reducer, letters: [u8]) {
   (root, repeats) = plain.reduce(letters, reducer.repeat_length)
   if root.size > reducer.max_size {
@@ -17,15 +11,15 @@ fn expect_plain_answer(reducer: Reducer, letters: [u8]) {
 }
 
 test "repeats are removed and counted" {
-  reducer = reduced("GATGATTACACACA", 3, 20)
+  reducer = Reducer.of("GATGATTACACACA", 3, 20)
   expect reducer.root() == "GATTACACACA".bytes and reducer.repeats == 1
 
-  in_pairs = reduced("GATGATTACACACA", 2, 20)
+  in_pairs = Reducer.of("GATGATTACACACA", 2, 20)
   expect in_pairs.root() == "GATGATTACA".bytes and in_pairs.repeats == 2
 }
 
 test "a root may pass the limit while a repeat is unfinished" {
-  var reducer = reduced("GATCAT", 3, 4)
+  var reducer = Reducer.of("GATCAT", 3, 4)
   expect reducer.root() is none
   reducer.push("C")
   expect reducer.root() == "GATC".bytes
@@ -35,7 +29,7 @@ test "every short string reduces as in the plain version" {
   repeat_length = each(1..=4)
   for size in 0..=10 {
     for letters in plain.all_strings("ab", size) {
-      expect_plain_answer(reduced(letters, repeat_length, 6), letters)
+      expect_plain_answer(Reducer.of(letters, repeat_length, 6), letters)
     }
   }
 }
@@ -64,13 +58,13 @@ test "a repeat is found at every place in a window" {
   repeat_length = each(1, 2, 5, 63, 64, 65)
   root = List.filled_by(200, i => u8(i))
   for at in 0..=root.size - repeat_length {
-    reducer = reduced(concat([root[..at + repeat_length], root[at..]]), repeat_length, root.size)
+    reducer = Reducer.of(concat([root[..at + repeat_length], root[at..]]), repeat_length, root.size)
     expect reducer.root() == root[..] and reducer.repeats == 1
   }
 }
 
 test "a stream that's far too long stays within the buffer" {
-  expect reduced("abc".repeat(10_000), each(1, 2, 4, 100), each(0, 1, 100)).root() is none
+  expect Reducer.of("abc".repeat(10_000), each(1, 2, 4, 100), each(0, 1, 100)).root() is none
 }
 
 test "a long stutter is counted exactly, wherever it stops" {
@@ -79,6 +73,6 @@ test "a long stutter is counted exactly, wherever it stops" {
   stutter = stretch.repeat(500 / repeat_length)
   for size in 0..stutter.size by 7 {
     letters = concat([stutter[..size], [u8(200)], stretch])
-    expect_plain_answer(reduced(letters, repeat_length, 400), letters)
+    expect_plain_answer(Reducer.of(letters, repeat_length, 400), letters)
   }
 }

@@ -129,7 +129,7 @@ pub fn Code.encode_block(self, data: [u8]) -> List<u8> fails DoesNotFit {
 
 // Removes a received block's repeats, and returns its data.
 pub fn Code.decode_block(self, received: [u8]) -> Decoded fails Rejected {
-  @data_of(@reduce(received))
+  @data_of(Reducer.of(received, @repeat_length, @block_size))
 }
 
 // Returns how many strings of block_size letters have no doubled stretch.
@@ -143,7 +143,7 @@ pub fn Code.encode_number(self, number: Nat) -> List<u8> fails DoesNotFit {
 
 // Removes a received block's repeats, and returns its number.
 pub fn Code.decode_number(self, received: [u8]) -> DecodedNumber fails Rejected {
-  reducer = @reduce(received)
+  reducer = Reducer.of(received, @repeat_length, @block_size)
   DecodedNumber { number: Nat.from_bytes(@number_of(reducer).reversed()), repeats: reducer.repeats }
 }
 
@@ -152,12 +152,6 @@ fn Code.block_for(self, number: [u8]) -> List<u8> {
   var padded = List.filled(@numbering.number_size(), u8(0))
   padded[..number.size].copy_from(number)
   @alphabet.to_letters(@numbering.digits_of(padded), @repeat_length)
-}
-
-fn Code.reduce(self, received: [u8]) -> Reducer {
-  var reducer = Reducer.new(@repeat_length, @block_size)
-  reducer.push(received)
-  reducer
 }
 
 fn Code.data_of(self, reducer: Reducer) -> Decoded fails Rejected {
@@ -169,6 +163,11 @@ fn Code.data_of(self, reducer: Reducer) -> Decoded fails Rejected {
 
 // Returns the little-endian number of the block that the reducer is left with.
 fn Code.number_of(self, reducer: Reducer) -> List<u8> fails Rejected {
+  require reducer.max_size == @block_size
+
+  // Nothing is guessed from a root of the wrong size.
+  claim if succeeds { reducer.root() is some(found) and found.size == @block_size }
+
   root = reducer.root() else fail :too_long
   if root.size < @block_size { fail :too_short(root.size) }
 

@@ -1,0 +1,163 @@
+// Defines a string's root, and proves that no number of repeats can change it.
+//
+// None of this is compiled. It's what reducer.stet has to compute.
+
+// Whether the first `end` letters finish with a stretch of this length and then a copy of it.
+spec fn is_doubled_at(letters: [u8], end: Int, length: Int) -> Bool {
+  0 < 2 * length <= end <= letters.size
+    and every i in end - length..end { letters[i] == letters[i - length] }
+}
+
+pub spec fn has_no_doubled_stretch(letters: [u8], length: Int) -> Bool {
+  every end in 0..=letters.size { not is_doubled_at(letters, end, length) }
+}
+
+// What's left if the letters are read in order, and each copy is dropped as soon as it's complete.
+pub spec fn root(letters: [u8], length: Int) -> [u8] {
+  last = letters.last() else return []
+  grown = root(letters[..letters.size - 1], length) + [last]
+  if is_doubled_at(grown, grown.size, length) { grown[..grown.size - length] } else { grown }
+}
+
+// Repeats the stretch that ends at `end`, if there's one.
+spec fn repeated(letters: [u8], end: Int, length: Int) -> [u8] {
+  if 0 < length <= end <= letters.size { letters[..end] + letters[end - length..] } else { letters }
+}
+
+// Makes a repeat at each of the places in turn, so a later one can fall inside an earlier one.
+spec fn stuttered(letters: [u8], ends: [Int], length: Int) -> [u8] {
+  end = ends.last() else return letters
+  repeated(stuttered(letters, ends[..ends.size - 1], length), end, length)
+}
+
+pub proof fn any_repeats_are_undone(block: [u8], ends: [Int], length: Int) {
+  require length >= 1, has_no_doubled_stretch(block, length)
+
+  claim root(stuttered(block, ends, length), length) == block
+
+  if ends.last() is some(end) {
+    any_repeats_are_undone(block, ends[..ends.size - 1], length)
+    a_repeat_keeps_the_root(stuttered(block, ends[..ends.size - 1], length), end, length)
+  } else {
+    a_block_is_its_own_root(block, length)
+  }
+}
+
+proof fn a_block_is_its_own_root(block: [u8], length: Int) {
+  require length >= 1, has_no_doubled_stretch(block, length)
+
+  claim root(block, length) == block
+
+  if block.size > 0 {
+    a_prefix_has_no_doubled_stretch(block, block.size - 1, length)
+    a_block_is_its_own_root(block[..block.size - 1], length)
+    prove not is_doubled_at(block, block.size, length)
+  }
+}
+
+proof fn a_prefix_has_no_doubled_stretch(letters: [u8], size: Int, length: Int) {
+  require 0 <= size <= letters.size, has_no_doubled_stretch(letters, length)
+
+  claim has_no_doubled_stretch(letters[..size], length)
+
+  prove every end in 0..=size { not is_doubled_at(letters[..size], end, length) } by {
+    prove not is_doubled_at(letters, end, length)
+  }
+}
+
+pub proof fn a_root_has_no_doubled_stretch(letters: [u8], length: Int) {
+  require length >= 1
+
+  claim has_no_doubled_stretch(root(letters, length), length)
+
+  if letters.last() is some(last) {
+    a_root_has_no_doubled_stretch(letters[..letters.size - 1], length)
+    before = root(letters[..letters.size - 1], length)
+    grown = before + [last]
+    if is_doubled_at(grown, grown.size, length) {
+      a_prefix_has_no_doubled_stretch(before, grown.size - length, length)
+      prove root(letters, length) == before[..grown.size - length]
+    } else {
+      prove every end in 0..=before.size { not is_doubled_at(grown, end, length) } by {
+        prove not is_doubled_at(before, end, length)
+      }
+    }
+  }
+}
+
+proof fn a_repeat_keeps_the_root(letters: [u8], end: Int, length: Int) {
+  require length >= 1
+
+  claim root(repeated(letters, end, length), length) == root(letters, length)
+
+  if length <= end <= letters.size {
+    start = letters[..end]
+    stretch = letters[end - length..end]
+    partway_through_a_copy(start, length, length)
+    prove start + start[end - length..end] == start + stretch
+    equal_roots_stay_equal(start + stretch, start, letters[end..], length)
+    prove repeated(letters, end, length) == start + stretch + letters[end..]
+    prove letters == start + letters[end..]
+  }
+}
+
+// A copy of the last stretch adds to the root until a doubled stretch is complete. That's dropped,
+// and the rest of the copy puts back what the root had before.
+proof fn partway_through_a_copy(letters: [u8], copied: Int, length: Int) {
+  require 1 <= length <= letters.size, 0 <= copied <= length
+
+  spec before = root(letters, length)
+  spec part = letters[letters.size - length..letters.size - length + copied]
+  spec after = root(letters + part, length)
+
+  claim before.size >= length
+  claim after == before[..before.size - length + copied]
+    or (0 <= copied < length and after == before + part)
+
+  a_root_keeps_the_last_stretch(letters, length)
+  if copied == 0 {
+    prove letters + part == letters
+  } else {
+    partway_through_a_copy(letters, copied - 1, length)
+    a_root_has_no_doubled_stretch(letters, length)
+    prove (letters + part)[..letters.size + copied - 1] == letters + part[..copied - 1]
+    previous = root(letters + part[..copied - 1], length)
+    grown = previous + [part[copied - 1]]
+    prove after
+      == if is_doubled_at(grown, grown.size, length) { grown[..grown.size - length] } else { grown }
+    if previous.size < before.size {
+      prove grown == before[..before.size - length + copied]
+      prove not is_doubled_at(before, grown.size, length)
+      prove not is_doubled_at(grown, grown.size, length)
+    } else {
+      prove grown == before + part
+      prove if copied == length { is_doubled_at(grown, grown.size, length) }
+    }
+  }
+}
+
+proof fn a_root_keeps_the_last_stretch(letters: [u8], length: Int) {
+  require length >= 1
+
+  spec reduced = root(letters, length)
+  spec kept = min(length, letters.size)
+
+  claim reduced.size >= kept
+  claim reduced[reduced.size - kept..] == letters[letters.size - kept..]
+
+  if letters.size > 0 {
+    a_root_keeps_the_last_stretch(letters[..letters.size - 1], length)
+  }
+}
+
+proof fn equal_roots_stay_equal(a: [u8], b: [u8], rest: [u8], length: Int) {
+  require root(a, length) == root(b, length)
+
+  claim root(a + rest, length) == root(b + rest, length)
+
+  if rest.size > 0 {
+    equal_roots_stay_equal(a, b, rest[..rest.size - 1], length)
+    prove (a + rest)[..a.size + rest.size - 1] == a + rest[..rest.size - 1]
+    prove (b + rest)[..b.size + rest.size - 1] == b + rest[..rest.size - 1]
+  }
+}
