@@ -48,21 +48,7 @@ proof fn a_block_is_its_own_root(block: [u8], length: Int) {
 
   claim root(block, length) == block
 
-  if block.size > 0 {
-    a_prefix_has_no_doubled_stretch(block, block.size - 1, length)
-    a_block_is_its_own_root(block[..block.size - 1], length)
-    prove not is_doubled_at(block, block.size, length)
-  }
-}
-
-proof fn a_prefix_has_no_doubled_stretch(letters: [u8], size: Int, length: Int) {
-  require 0 <= size <= letters.size, has_no_doubled_stretch(letters, length)
-
-  claim has_no_doubled_stretch(letters[..size], length)
-
-  prove every end in 0..=size { not is_doubled_at(letters[..size], end, length) } by {
-    prove not is_doubled_at(letters, end, length)
-  }
+  if block.size > 0 { a_block_is_its_own_root(block[..block.size - 1], length) }
 }
 
 pub proof fn a_root_has_no_doubled_stretch(letters: [u8], length: Int) {
@@ -72,16 +58,6 @@ pub proof fn a_root_has_no_doubled_stretch(letters: [u8], length: Int) {
 
   if letters.last() is some(last) {
     a_root_has_no_doubled_stretch(letters[..letters.size - 1], length)
-    before = root(letters[..letters.size - 1], length)
-    grown = before + [last]
-    if is_doubled_at(grown, grown.size, length) {
-      a_prefix_has_no_doubled_stretch(before, grown.size - length, length)
-      prove root(letters, length) == before[..grown.size - length]
-    } else {
-      prove every end in 0..=before.size { not is_doubled_at(grown, end, length) } by {
-        prove not is_doubled_at(before, end, length)
-      }
-    }
   }
 }
 
@@ -92,12 +68,10 @@ proof fn a_repeat_keeps_the_root(letters: [u8], end: Int, length: Int) {
 
   if length <= end <= letters.size {
     start = letters[..end]
-    stretch = letters[end - length..end]
     partway_through_a_copy(start, length, length)
-    prove start + start[end - length..end] == start + stretch
-    equal_roots_stay_equal(start + stretch, start, letters[end..], length)
-    prove repeated(letters, end, length) == start + stretch + letters[end..]
-    prove letters == start + letters[end..]
+
+    // The root is as it was by the end of the copy, and the same letters follow in both strings.
+    equal_roots_stay_equal(start + letters[end - length..end], start, letters[end..], length)
   }
 }
 
@@ -115,24 +89,12 @@ proof fn partway_through_a_copy(letters: [u8], copied: Int, length: Int) {
     or (0 <= copied < length and after == before + part)
 
   a_root_keeps_the_last_stretch(letters, length)
-  if copied == 0 {
-    prove letters + part == letters
-  } else {
+  if copied > 0 {
     partway_through_a_copy(letters, copied - 1, length)
     a_root_has_no_doubled_stretch(letters, length)
-    prove (letters + part)[..letters.size + copied - 1] == letters + part[..copied - 1]
     previous = root(letters + part[..copied - 1], length)
     grown = previous + [part[copied - 1]]
-    prove after
-      == if is_doubled_at(grown, grown.size, length) { grown[..grown.size - length] } else { grown }
-    if previous.size < before.size {
-      prove grown == before[..before.size - length + copied]
-      prove not is_doubled_at(before, grown.size, length)
-      prove not is_doubled_at(grown, grown.size, length)
-    } else {
-      prove grown == before + part
-      prove if copied == length { is_doubled_at(grown, grown.size, length) }
-    }
+    if previous.size < before.size { prove grown == before[..before.size - length + copied] }
   }
 }
 
@@ -155,9 +117,5 @@ proof fn equal_roots_stay_equal(a: [u8], b: [u8], rest: [u8], length: Int) {
 
   claim root(a + rest, length) == root(b + rest, length)
 
-  if rest.size > 0 {
-    equal_roots_stay_equal(a, b, rest[..rest.size - 1], length)
-    prove (a + rest)[..a.size + rest.size - 1] == a + rest[..rest.size - 1]
-    prove (b + rest)[..b.size + rest.size - 1] == b + rest[..rest.size - 1]
-  }
+  if rest.size > 0 { equal_roots_stay_equal(a, b, rest[..rest.size - 1], length) }
 }
