@@ -1,0 +1,59 @@
+// Blocks that have been stored have to stay readable, so nothing here may ever be updated to suit
+// the code. These were worked out by a separate program, from the rules in NOTES.md.
+
+import codec
+import sha256
+import ./stutter { Code, Decoded }
+
+fn expect_stored_as(code: Code, message: Str, stored: Str) {
+  blocks = stored.words().map(block => copy block.bytes)
+  expect code.encode(message) == blocks
+  expect code.decode(blocks) == Decoded { data: copy message.bytes, repeats: 0 }
+}
+
+test "a message's blocks never change, wherever its end marker falls" {
+  code = Code.new("ACGT", 3, 20)
+  expect_stored_as(code, "", "AAACCCGGGTTTAAACTCGG")
+  expect_stored_as(code, "data", "AAACGAGAAGCCTGGTCTAA AAACCCGGGTTTAAACTCGG")
+  expect_stored_as(
+    code,
+    "Stutters!",
+    "AAACTCAAAATTCTGATTGG AAACTCTTAAGGGATATTCG AAACCCGGGTTTGAGTGCTT",
+  )
+}
+
+test "the blocks of other alphabets and repeat lengths never change" {
+  expect_stored_as(Code.new("TGCA", 3, 20), "data", "TTTGCTCTTCGGACCAGATT TTTGGGCCCAAATTTGAGCC")
+  expect_stored_as(Code.new("ACGT", 1, 12), "Hello", "ACTATGATACAT ACTCGCGTGTAC ACTGTACGCACA")
+  expect_stored_as(
+    Code.new("01", 4, 24),
+    "Hello",
+    """
+      000011111001101101011011
+      000011111010110110011111
+      000011111100101111101101
+      """,
+  )
+  expect_stored_as(
+    Code.new("zyx", 2, 30),
+    "Hello",
+    """
+      zzyxyyyzzyxzxyyzyxxxyzzyxzxyyz
+      zzyyxxzzyyxxzzyyxxzzyyxxzxyyxx
+      """,
+  )
+}
+
+test "long blocks never change" {
+  (radix, repeat_length, block_size, digest) = each(
+    (2, 8, 256, "0b4ccd1926a52da0ed244456fb6eca52421ffb730daccaf7892b09becfe8235a"),
+    (4, 3, 1000, "c179b00cc7b102639738ae396efb2c2123a4e3c8115da6b422c9e40155e3c852"),
+    (255, 1, 100, "b014b6802cbbe03a685c4739c26e6f05206c6ef183336c46433d0ad27744a20d"),
+    (256, 2, 256, "97a1ba73cf6f4c3baa1c4ed314afeb3d26c21138eeb593ad2671a563ac6a4bb3"),
+  )
+  code = Code.new(List.filled_by(radix, i => u8(i)), repeat_length, block_size)
+  message = List.filled_by(1000, i => u8(i * i % 251))
+  blocks = code.encode(message)
+  expect codec.hex(sha256.sha256(blocks.flatten())) == digest
+  expect code.decode(blocks).data == message
+}
