@@ -3,7 +3,7 @@
 // None of this is compiled. It's what reducer.stet has to compute.
 
 // Whether the first `end` letters finish with a stretch of this length and then a copy of it.
-spec fn is_doubled_at(letters: [u8], end: Int, length: Int) -> Bool {
+pub spec fn is_doubled_at(letters: [u8], end: Int, length: Int) -> Bool {
   0 < 2 * length <= end <= letters.size
     and every i in end - length..end { letters[i] == letters[i - length] }
 }
@@ -25,9 +25,26 @@ spec fn repeated(letters: [u8], end: Int, length: Int) -> [u8] {
 }
 
 // Makes a repeat at each of the places in turn, so a later one can fall inside an earlier one.
-spec fn stuttered(letters: [u8], ends: [Int], length: Int) -> [u8] {
+pub spec fn stuttered(letters: [u8], ends: [Int], length: Int) -> [u8] {
   end = ends.last() else return letters
   repeated(stuttered(letters, ends[..ends.size - 1], length), end, length)
+}
+
+// Whether each of the places is the end of a stretch when its turn comes, so that it makes a
+// repeat.
+pub spec fn all_make_repeats(ends: [Int], size: Int, length: Int) -> Bool {
+  every turn, end in ends { length <= end <= size + turn * length }
+}
+
+// So the count of repeats that happened can be told from how much longer they made the block.
+pub proof fn each_repeat_adds_a_stretch(block: [u8], ends: [Int], length: Int) {
+  require length >= 1, all_make_repeats(ends, block.size, length)
+
+  claim stuttered(block, ends, length).size == block.size + ends.size * length
+
+  if ends.size > 0 {
+    each_repeat_adds_a_stretch(block, ends[..ends.size - 1], length)
+  }
 }
 
 pub proof fn any_repeats_are_undone(block: [u8], ends: [Int], length: Int) {
@@ -98,7 +115,7 @@ proof fn partway_through_a_copy(letters: [u8], copied: Int, length: Int) {
   }
 }
 
-proof fn a_root_keeps_the_last_stretch(letters: [u8], length: Int) {
+pub proof fn a_root_keeps_the_last_stretch(letters: [u8], length: Int) {
   require length >= 1
 
   spec reduced = root(letters, length)
