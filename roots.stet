@@ -14,6 +14,8 @@ pub spec fn has_no_doubled_stretch(letters: [u8], length: Int) -> Bool {
 
 // What's left if the letters are read in order, and each copy is dropped as soon as it's complete.
 pub spec fn root(letters: [u8], length: Int) -> [u8] {
+  claim result.size <= letters.size
+
   last = letters.last() else return []
   grown = root(letters[..letters.size - 1], length) + [last]
   if is_doubled_at(grown, grown.size, length) { grown[..grown.size - length] } else { grown }

@@ -155,6 +155,8 @@ fn Code.block_for(self, number: [u8]) -> List<u8> {
 }
 
 fn Code.data_of(self, reducer: Reducer) -> Decoded fails Rejected {
+  proved require reducer.is_valid()
+
   var number = @number_of(reducer)
   if number[@data_size..].any(byte => byte != 0) { fail :unused_block }
   number.truncate(@data_size)
@@ -164,6 +166,7 @@ fn Code.data_of(self, reducer: Reducer) -> Decoded fails Rejected {
 // Returns the little-endian number of the block that the reducer is left with.
 fn Code.number_of(self, reducer: Reducer) -> List<u8> fails Rejected {
   require reducer.max_size == @block_size
+  proved require reducer.is_valid()
 
   // Nothing is guessed from a root of the wrong size.
   claim if succeeds { reducer.root() is some(found) and found.size == @block_size }
@@ -181,6 +184,7 @@ fn Code.number_of(self, reducer: Reducer) -> List<u8> fails Rejected {
 // Decodes blocks that arrive in pieces. It keeps about block_size + repeat_length bytes of each,
 // however long its repeats have made it.
 pub type Decoder { code: Code, reducer: Reducer }
+  claim @reducer.is_valid()
 
 pub fn Decoder.new(code: Code) -> Decoder {
   Decoder { code, reducer: Reducer.new(code.repeat_length, code.block_size) }
