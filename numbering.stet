@@ -10,7 +10,11 @@
 //
 // Numbers are passed as little-endian bytes, `number_size()` of them.
 
+part proofs/table
+
 import big { Nat }
+import ./bytewise { above, limb_at }
+import ./counting { Shape }
 
 pub type Radix = Int where 2 <= it <= 256
 
@@ -45,28 +49,52 @@ pub type Numbering {
   // column stops where only zeros are left.
   columns: List<List<Tile>>,
   places: List<Place>,
+  pub readonly shape: ProofOnly<Shape>,
 }
+  claim @shape.radix <= 256, @places.size == @shape.size <= max_size
+  claim @count.value() == @shape.count()
+  claim holds_weights(@columns, @shape, @shape.size)
+  claim @columns.size <= max_size
 
 pub fn Numbering.new(radix: Radix, repeat_length: Size, size: Size) -> Numbering {
   require 1 <= repeat_length <= size <= max_size
 
+  spec shape = Shape { radix, repeat_length, size }
+
+  claim result.shape == shape
+
   counts = count_endings(radix, repeat_length, size)
   var columns = List<List<Tile>>(), places = List<Place>()
   for length in reverse 0..size {
-    add_to_columns(edit columns, counts[length])
+    invariant places.size == size - length, holds_weights(columns, shape, size - length)
+
+    add_to_columns(edit columns, counts[length], proof_only(shape), proof_only(places.size))
     places.push(Place.new(counts[length], counts[length + 1]))
   }
 
-  Numbering { count: counts[size], columns, places }
+  proof the_table_is_narrow(columns, shape)
+  Numbering { count: counts[size], columns, places, shape: proof_only(shape) }
 }
 
 // Returns, for each length up to `size`, how many valid ways there are to end a string with that
 // many digits, when no run is under way.
 fn count_endings(radix: Radix, repeat_length: Size, size: Size) -> List<Nat> {
+  proved require 1 <= repeat_length <= size
+
+  spec shape = Shape { radix, repeat_length, size }
+
+  claim result.size == size + 1
+  claim every length in 0..=size { result[length].value() == shape.weight(size - 1 - length) }
+
   any_digit = Nat.from_u64(u64(radix))
   lower_digit = Nat.from_u64(u64(radix - 1))
   var counts: List<Nat> = [Nat.from_u64(1)]
-  for length in 1..=size {
+  for length in 1..size + 1 {
+    invariant counts.size == length
+    invariant every i in 0..length { counts[i].value() == shape.weight(size - 1 - i) }
+
+    proof counting.one_weight_from_the_next(shape, size - length)
+
     // Put any digit before a shorter ending, and then leave out those that begin with a full run.
     // After that run comes either nothing, or a lower digit and another ending.
     full_runs = if length < repeat_length or length > size - repeat_length {
@@ -84,17 +112,75 @@ fn count_endings(radix: Radix, repeat_length: Size, size: Size) -> List<Nat> {
   counts
 }
 
-fn add_to_columns(edit columns: List<List<Tile>>, weight: Nat) {
+fn add_to_columns(
+  edit columns: List<List<Tile>>,
+  weight: Nat,
+  shape: ProofOnly<Shape>,
+  place: ProofOnly<Int>,
+) {
+  proved require place >= 0,
+    weight.value() == shape.weight(place),
+    holds_weights(columns, shape, place)
+
+  claim holds_weights(columns, shape, place + 1)
+
+  spec width = weight.limbs.size.ceil_div(tile_limbs / 2)
+  prove every column in 0..max(width, columns.size) + 1 {
+    reaches(shape.weight(place), column) == (column < width)
+  } by {
+    bytewise.limbs_of_a_nat(weight, 4 * column)
+  }
+
+  proof later_weights_reach_no_further(shape, 0, place, columns.size)
+  prove if place == 0 { columns.size == 0 } by {
+    prove columns.size == 0 or is_column(columns[0], 0, shape, place)
+  }
+
   for column in 0..weight.limbs.size.ceil_div(tile_limbs / 2) {
-    var tile = [u32(0); tile_limbs]
-    for i, wide in weight.limbs.chunk_up_to(column, tile_limbs / 2) {
-      tile[2 * i] = u32.wrap(wide)
-      tile[2 * i + 1] = u32(wide >> 32)
+    invariant columns.size == max(column, old columns.size)
+    invariant every c in 0..column { is_column(columns[c], c, shape, place + 1) }
+    invariant every c in column..columns.size { columns[c] == (old columns)[c] }
+
+    tile = tile_of(weight, column)
+    proof if column < columns.size {
+      prove is_column(columns[column], column, shape, place)
+      later_weights_reach_no_further(shape, columns[column].size, place, column)
+      prove columns[column].size == place
     }
 
     if column == columns.size { columns.push([]) }
     columns[column].push(tile)
+    prove is_column(columns[column], column, shape, place + 1)
   }
+
+  prove every c in width..columns.size { is_column(columns[c], c, shape, place + 1) } by {
+    prove is_column(columns[c], c, shape, place)
+  }
+}
+
+fn tile_of(weight: Nat, column: Size) -> Tile {
+  proved require column * (tile_limbs / 2) < weight.limbs.size
+
+  claim is_tile_of(result, weight.value(), column)
+
+  var tile = [u32(0); tile_limbs]
+  for i, wide in weight.limbs.chunk_up_to(column, tile_limbs / 2) {
+    invariant every j in 0..tile_limbs {
+      tile[j] == if j < 2 * i { limb_at(weight.value(), tile_bytes * column + 4 * j) } else { 0 }
+    }
+
+    proof bytewise.limbs_of_a_nat(weight, 4 * column + i)
+    tile[2 * i] = u32.wrap(wide)
+    tile[2 * i + 1] = u32(wide >> 32)
+  }
+
+  prove every i in 0..tile_limbs {
+    tile[i] == limb_at(weight.value(), tile_bytes * column + 4 * i)
+  } by {
+    bytewise.limbs_of_a_nat(weight, 4 * column + i / 2)
+  }
+
+  tile
 }
 
 fn Place.new(weight: Nat, weight_before: Nat) -> Place {

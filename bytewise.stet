@@ -1,0 +1,107 @@
+// Describes a long number by what's above each of its bytes.
+//
+// None of this is compiled. Long arithmetic goes from the low bytes up, so in these terms each of
+// its steps only multiplies by a constant, which is easy to prove.
+
+import big { Nat }
+
+// What's left of a number without its lowest `bytes` bytes.
+pub spec fn above(number: Int, bytes: Int) -> Int {
+  decreases bytes
+  claim if number >= 0 { 0 <= result <= number }
+
+  if bytes <= 0 { number } else { above(number, bytes - 1) / 256 }
+}
+
+// The 32 bits of a number that start at this byte.
+pub spec fn limb_at(number: Int, at: Int) -> Int { above(number, at) % (1 << 32) }
+
+pub proof fn above_adds_up(number: Int, low: Int, more: Int) {
+  require low >= 0, more >= 0
+  decreases more
+
+  claim above(number, low + more) == above(above(number, low), more)
+
+  if more > 0 { above_adds_up(number, low, more - 1) }
+}
+
+pub proof fn above_a_limb(number: Int, at: Int) {
+  require number >= 0, at >= 0
+
+  claim above(number, at) == limb_at(number, at) + (1 << 32) * above(number, at + 4)
+
+  prove above(number, at + 2) == above(number, at) / 65_536 by { unfold above(number, at + 2) 2 }
+  prove above(number, at + 4) == above(number, at + 2) / 65_536 by {
+    unfold above(number, at + 4) 2
+  }
+}
+
+pub proof fn above_keeps_order(small: Int, large: Int, bytes: Int) {
+  require 0 <= small <= large
+  decreases bytes
+
+  claim above(small, bytes) <= above(large, bytes)
+
+  if bytes > 0 { above_keeps_order(small, large, bytes - 1) }
+}
+
+pub proof fn less_is_above_more_bytes(number: Int, bytes: Int, more: Int) {
+  require number >= 0, 0 <= bytes <= more
+
+  claim above(number, more) <= above(number, bytes)
+
+  above_adds_up(number, bytes, more - bytes)
+}
+
+pub proof fn above_is_a_quotient(number: Int, bytes: Int) {
+  require number >= 0
+  decreases bytes
+
+  spec unit = pow256(bytes)
+
+  claim above(number, bytes) * unit <= number < (above(number, bytes) + 1) * unit
+  claim (above(number, bytes) == 0) == (number < unit)
+
+  if bytes > 0 {
+    above_is_a_quotient(number, bytes - 1)
+    mul_monotonic(256 * above(number, bytes), above(number, bytes - 1), pow256(bytes - 1))
+    mul_monotonic(above(number, bytes - 1) + 1, 256 * above(number, bytes) + 256, pow256(bytes - 1))
+  }
+
+  scaling_keeps_order(0, above(number, bytes), unit)
+}
+
+// A limb of a Nat, or 0 past its end.
+pub spec fn wide_limb(nat: Nat, index: Int) -> Int { nat.limbs.get(index) else 0 }
+
+pub proof fn limbs_of_a_nat(nat: Nat, index: Int) {
+  require index >= 0
+
+  claim (above(nat.value(), 8 * index) > 0) == (index < nat.limbs.size)
+  claim limb_at(nat.value(), 8 * index) == wide_limb(nat, index) % (1 << 32)
+  claim limb_at(nat.value(), 8 * index + 4) == wide_limb(nat, index) / (1 << 32)
+
+  above_wide_limbs(nat, index)
+  above_a_limb(nat.value(), 8 * index)
+  above_a_limb(nat.value(), 8 * index + 4)
+  if index < nat.limbs.size {
+    above_wide_limbs(nat, index + 1)
+    prove nat.limbs[index..][1..] == nat.limbs[index + 1..]
+    above_wide_limbs(nat, nat.limbs.size - 1)
+    less_is_above_more_bytes(nat.value(), 8 * index, 8 * (nat.limbs.size - 1))
+  }
+}
+
+proof fn above_wide_limbs(nat: Nat, index: Int) {
+  require index >= 0
+  decreases index
+
+  claim above(nat.value(), 8 * index) == big.limbs_value(nat.limbs[min(index, nat.limbs.size)..])
+
+  if index > 0 {
+    above_wide_limbs(nat, index - 1)
+    above_a_limb(nat.value(), 8 * index - 8)
+    above_a_limb(nat.value(), 8 * index - 4)
+    if index <= nat.limbs.size { prove nat.limbs[index - 1..][1..] == nat.limbs[index..] }
+  }
+}
