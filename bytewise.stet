@@ -105,3 +105,80 @@ proof fn above_wide_limbs(nat: Nat, index: Int) {
     if index <= nat.limbs.size { prove nat.limbs[index - 1..][1..] == nat.limbs[index..] }
   }
 }
+
+pub proof fn above_some_bytes(bytes: [u8], at: Int) {
+  require 0 <= at <= bytes.size
+  decreases at
+
+  claim above(little_endian(bytes), at) == little_endian(bytes[at..])
+
+  if at > 0 {
+    above_some_bytes(bytes, at - 1)
+    prove bytes[at - 1..][1..] == bytes[at..]
+  }
+}
+
+pub proof fn a_loaded_limb(bytes: [u8], at: Int) {
+  require 0 <= at, at + 4 <= bytes.size
+
+  claim bytes.load_le32(at) == limb_at(little_endian(bytes), at)
+
+  above_some_bytes(bytes, at)
+  joined(bytes[at..at + 4], bytes[at + 4..])
+  prove bytes[at..at + 4] + bytes[at + 4..] == bytes[at..]
+  prove pow256(4) == 1 << 32
+  loads_32(bytes, at)
+}
+
+pub proof fn joined(low: [u8], high: [u8]) {
+  claim little_endian(low + high) == little_endian(low) + pow256(low.size) * little_endian(high)
+
+  if low.size > 0 {
+    joined(low[1..], high)
+    prove (low + high)[1..] == low[1..] + high
+  }
+}
+
+pub proof fn just_zeros(bytes: [u8]) {
+  claim (little_endian(bytes) == 0) == every byte in bytes { byte == 0 }
+
+  if bytes.size > 0 { just_zeros(bytes[1..]) }
+}
+
+// Whether the bytes before `end` are the number's lowest.
+pub spec fn has_low_bytes(bytes: [u8], number: Int, end: Int) -> Bool {
+  0 <= end <= bytes.size and every at in 0..end { bytes[at] == above(number, at) % 256 }
+}
+
+pub proof fn a_stored_limb(before: [u8], after: [u8], number: Int, at: Int) {
+  require number >= 0, has_low_bytes(before, number, at), at + 4 <= after.size
+  require after[..at] == before[..at], after.load_le32(at) == limb_at(number, at)
+
+  claim has_low_bytes(after, number, at + 4)
+
+  prove above(number, at + 1) == above(number, at) / 256
+  prove above(number, at + 2) == above(number, at + 1) / 256
+  prove above(number, at + 3) == above(number, at + 2) / 256
+
+  above_a_limb(number, at)
+  prove after.load_le32(at)
+    == after[at] + 256 * after[at + 1] + 65_536 * after[at + 2] + 16_777_216 * after[at + 3]
+  prove after[at] == above(number, at) % 256
+  prove after[at + 1] == above(number, at + 1) % 256
+  prove after[at + 2] == above(number, at + 2) % 256
+  prove after[at + 3] == above(number, at + 3) % 256
+}
+
+pub proof fn low_bytes_and_the_rest(bytes: [u8], number: Int, end: Int) {
+  require number >= 0,
+    has_low_bytes(bytes, number, end),
+    little_endian(bytes[end..]) == above(number, end)
+  decreases end
+
+  claim little_endian(bytes) == number
+
+  if end > 0 {
+    prove bytes[end - 1..][1..] == bytes[end..]
+    low_bytes_and_the_rest(bytes, number, end - 1)
+  }
+}

@@ -10,7 +10,7 @@
 //
 // Numbers are passed as little-endian bytes, `number_size()` of them.
 
-part proofs/table
+part proofs/table, proofs/sums
 
 import big { Nat }
 import ./bytewise { above, limb_at }
@@ -208,7 +208,13 @@ pub fn Numbering.number_size(self) -> Size { (@columns.size + 1) * tile_bytes }
 
 // Returns the number of a valid string.
 pub simd fn Numbering.number_of(self, digits: [u8]) -> List<u8> {
+  proved require @shape.is_valid(digits)
+
+  claim result.size == @number_size(), little_endian(result) == @shape.number(digits)
+
   var number = List.filled(@number_size(), u8(0))
+  proof bytewise.just_zeros(number)
+  proof counting.a_valid_string_spells_its_number(@shape, digits)
   @add_weighted(edit number, digits, 0, 1)
   number
 }
@@ -296,31 +302,107 @@ fn Numbering.is_below_weight(self, number: [u8], place: Size) -> Bool {
 }
 
 // Adds to `number` each digit times its weight and `sign`. The first digit is in place `start`.
-// The number has to be less than the radix times that place's weight, both before and after.
 inline fn Numbering.add_weighted(self, edit number: [u8], digits: [u8], start: Size, sign: Int) {
+  spec before = little_endian(old number)
+  spec after = before + sign * @shape.worth(digits, start)
+
+  proved require sign == 1 or sign == -1, start < @shape.size, start + digits.size <= @shape.size
+  proved require number.size == @number_size()
+  proved require before < @shape.weight(start - 1), 0 <= after < @shape.weight(start - 1)
+
+  claim little_endian(number) == after
+  claim never panics
+
+  proof worth_above_no_bytes(@shape, digits, start)
+  spec var done = 0
   var carry = 0, at = 0
-  for column in @columns {
-    if column.size <= start { break }
+  for index, column in @columns {
+    invariant done == index, at == tile_bytes * index, -(1 << 31) <= carry <= 1 << 31
+    invariant bytewise.has_low_bytes(number, after, at), number[at..] == (old number)[at..]
+    invariant above(after, at)
+      == above(before, at) + carry + sign * worth_above(@shape, digits, start, at)
+
+    prove is_column(column, index, @shape, @shape.size)
+    if column.size <= start {
+      proof later_weights_reach_no_further(@shape, column.size, start, index)
+      break
+    }
+
     count = min(digits.size, column.size - start)
-    for sum in weighted_sums(digits[..count], column[start..start + count]) {
+    for limb, sum in weighted_sums(digits[..count], column[start..start + count]) {
+      invariant at == tile_bytes * index + 4 * limb, -(1 << 31) <= carry <= 1 << 31
+      invariant bytewise.has_low_bytes(number, after, at), number[at..] == (old number)[at..]
+      invariant above(after, at)
+        == above(before, at) + carry + sign * worth_above(@shape, digits, start, at)
+
+      proof {
+        worth_above_a_limb(@shape, digits, start, column, count, index, limb)
+        bytewise.a_loaded_limb(old number, at)
+        bytewise.above_a_limb(before, at)
+        bytewise.above_a_limb(after, at)
+      }
+
+      prove number.load_le32(at) == limb_at(before, at)
+      prove sum == limb_sum(digits[..count], column[start..start + count], limb), sum <= 1 << 62
+      spec earlier = number
       carry += Int(number.load_le32(at)) + sign * Int(sum)
+      prove above(after, at)
+        == carry
+          + (1 << 32) * (above(before, at + 4) + sign * worth_above(@shape, digits, start, at + 4))
+      prove u32.wrap(carry) == limb_at(after, at)
       number.store_le32(at, u32.wrap(carry))
+      proof bytewise.a_stored_limb(earlier, number, after, at)
       carry >>= 32
       at += 4
     }
+
+    spec done += 1
   }
 
+  proof {
+    later_weights_reach_no_further(@shape, 0, start, @columns.size)
+    no_worth_is_above_the_weights(@shape, digits, start, done)
+    a_rest_is_barely_longer(@shape, before, start, at)
+    a_rest_is_barely_longer(@shape, after, start, at)
+    bytewise.a_loaded_limb(old number, at)
+    bytewise.above_a_limb(before, at)
+    bytewise.above_a_limb(after, at)
+    bytewise.above_some_bytes(old number, at + 4)
+  }
+
+  prove number.load_le32(at) == above(before, at)
+  spec earlier = number
   number.store_le32(at, u32(Int(number.load_le32(at)) + carry))
+  proof bytewise.a_stored_limb(earlier, number, after, at)
+  prove number[at + 4..] == (old number)[at + 4..]
+  proof bytewise.low_bytes_and_the_rest(number, after, at + 4)
 }
 
 // Returns the sum of each digit times its tile, with no carries between the limbs.
 inline fn weighted_sums(digits: [u8], tiles: [Tile]) -> [u64; tile_limbs] {
   require digits.size == tiles.size, digits.size <= max_size
 
+  claim every i in 0..tile_limbs { result[i] == limb_sum(digits, tiles, i) }
+
   // Each term is under 2^40, so max_size of them can't wrap.
   var sums = [u64(0); tile_limbs]
   for place, digit in digits {
-    for i in 0..tile_limbs { sums[i] = sums[i] +% u64(digit) * u64(tiles[place][i]) }
+    invariant every i in 0..tile_limbs { sums[i] == limb_sum(digits[..place], tiles, i) }
+
+    prove digits[..place + 1][..place] == digits[..place]
+    for i in 0..tile_limbs {
+      invariant every j in 0..tile_limbs {
+        sums[j]
+          == if j < i {
+            limb_sum(digits[..place + 1], tiles, j)
+          } else {
+            limb_sum(digits[..place], tiles, j)
+          }
+      }
+
+      prove limb_sum(digits[..place + 1], tiles, i) == sums[i] + digit * tiles[place][i]
+      sums[i] = sums[i] +% u64(digit) * u64(tiles[place][i])
+    }
   }
 
   sums
