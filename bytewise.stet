@@ -182,3 +182,18 @@ pub proof fn low_bytes_and_the_rest(bytes: [u8], number: Int, end: Int) {
     low_bytes_and_the_rest(bytes, number, end - 1)
   }
 }
+
+pub proof fn two_loaded_words(bytes: [u8], at: Int) {
+  require 0 <= at, at + 16 <= bytes.size, above(little_endian(bytes), at) < 1 << 128
+
+  claim above(little_endian(bytes), at) == bytes.load_le64(at) + (1 << 64) * bytes.load_le64(at + 8)
+
+  above_some_bytes(bytes, at)
+  joined(bytes[at..at + 8], bytes[at + 8..])
+  joined(bytes[at + 8..at + 16], bytes[at + 16..])
+  prove bytes[at..at + 8] + bytes[at + 8..] == bytes[at..]
+  prove bytes[at + 8..at + 16] + bytes[at + 16..] == bytes[at + 8..]
+  prove pow256(8) == 1 << 64
+  loads_64(bytes, at)
+  loads_64(bytes, at + 8)
+}

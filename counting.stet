@@ -51,10 +51,12 @@ pub spec fn Shape.worth(self, digits: [u8], start: Int) -> Int {
 
 pub spec fn Shape.number(self, digits: [u8]) -> Int { @worth(digits, 0) }
 
-// Whether each of the first `end` digits is what's left of the number, divided by its weight.
-pub spec fn Shape.spells(self, digits: [u8], number: Int, end: Int) -> Bool {
-  0 <= end <= digits.size
-    and every done in 0..=end { 0 <= number - @number(digits[..done]) < @weight(done - 1) }
+// Whether each digit is what's left of the number, divided by its weight. The first is in place
+// `start`.
+pub spec fn Shape.spells(self, digits: [u8], number: Int, start: Int) -> Bool {
+  every done in 0..=digits.size {
+    0 <= number - @worth(digits[..done], start) < @weight(start + done - 1)
+  }
 }
 
 proof fn a_run_leaves_fewer_endings(shape: Shape, place: Int, run: Int, longer: Int) {
@@ -150,24 +152,63 @@ pub proof fn one_more_digit(shape: Shape, digits: [u8], place: Int) {
   prove digits[..place + 1][..place] == digits[..place]
 }
 
-pub proof fn worth_adds_up(shape: Shape, digits: [u8], start: Int, end: Int) {
-  require 0 <= start <= end <= digits.size
-  decreases end
+proof fn worth_adds_up(shape: Shape, first: [u8], second: [u8], start: Int) {
+  decreases second.size
 
-  claim shape.number(digits[..end])
-    == shape.number(digits[..start]) + shape.worth(digits[start..end], start)
+  claim shape.worth(first + second, start)
+    == shape.worth(first, start) + shape.worth(second, start + first.size)
 
-  if start < end {
-    worth_adds_up(shape, digits, start, end - 1)
-    one_more_digit(shape, digits, end - 1)
-    prove digits[start..end][..end - start - 1] == digits[start..end - 1]
+  if second.size > 0 {
+    worth_adds_up(shape, first, second[..second.size - 1], start)
+    prove (first + second)[..first.size + second.size - 1] == first + second[..second.size - 1]
+  }
+}
+
+pub proof fn spelling_on(shape: Shape, first: [u8], second: [u8], number: Int, start: Int) {
+  require shape.spells(first, number, start)
+  require shape.spells(second, number - shape.worth(first, start), start + first.size)
+
+  spec both = first + second
+
+  claim shape.spells(both, number, start)
+  claim shape.worth(both, start)
+    == shape.worth(first, start) + shape.worth(second, start + first.size)
+
+  worth_adds_up(shape, first, second, start)
+  prove every done in 0..=both.size {
+    0 <= number - shape.worth(both[..done], start) < shape.weight(start + done - 1)
+  } by {
+    if done <= first.size {
+      prove both[..done] == first[..done]
+    } else {
+      prove both[..done] == first + second[..done - first.size]
+      worth_adds_up(shape, first, second[..done - first.size], start)
+    }
+  }
+}
+
+pub proof fn spelling_one_more(shape: Shape, digits: [u8], digit: u8, number: Int, start: Int) {
+  spec weight = shape.weight(start + digits.size)
+
+  require shape.spells(digits, number, start)
+  require digit * weight <= number - shape.worth(digits, start) < (digit + 1) * weight
+
+  claim shape.spells(digits + [digit], number, start)
+  claim shape.worth(digits + [digit], start) == shape.worth(digits, start) + digit * weight
+
+  prove (digits + [digit])[..digits.size] == digits
+  prove every done in 0..=digits.size + 1 {
+    0 <= number - shape.worth((digits + [digit])[..done], start) < shape.weight(start + done - 1)
+  } by {
+    prove (digits + [digit])[..done]
+      == if done <= digits.size { digits[..done] } else { digits + [digit] }
   }
 }
 
 pub proof fn a_valid_string_spells_its_number(shape: Shape, digits: [u8]) {
   require shape.is_valid(digits)
 
-  claim shape.spells(digits, shape.number(digits), shape.size)
+  claim shape.spells(digits, shape.number(digits), 0)
   claim shape.number(digits) < shape.count()
 
   prove every done in 0..=shape.size {
@@ -202,7 +243,7 @@ proof fn the_rest_is_an_ending(shape: Shape, digits: [u8], place: Int) {
 }
 
 pub proof fn a_number_spells_a_valid_string(shape: Shape, digits: [u8], number: Int) {
-  require digits.size == shape.size, shape.spells(digits, number, shape.size)
+  require digits.size == shape.size, shape.spells(digits, number, 0)
 
   claim shape.is_valid(digits), shape.number(digits) == number
 
@@ -219,9 +260,7 @@ pub proof fn a_number_spells_a_valid_string(shape: Shape, digits: [u8], number: 
 }
 
 proof fn what_is_left_is_an_ending(shape: Shape, digits: [u8], number: Int, place: Int) {
-  require digits.size == shape.size,
-    shape.spells(digits, number, shape.size),
-    0 <= place <= shape.size
+  require digits.size == shape.size, shape.spells(digits, number, 0), 0 <= place <= shape.size
   decreases place
 
   claim 0

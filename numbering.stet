@@ -10,7 +10,7 @@
 //
 // Numbers are passed as little-endian bytes, `number_size()` of them.
 
-part proofs/table, proofs/sums
+part proofs/table, proofs/sums, proofs/quotients
 
 import big { Nat }
 import ./bytewise { above, limb_at }
@@ -55,6 +55,7 @@ pub type Numbering {
   claim @count.value() == @shape.count()
   claim holds_weights(@columns, @shape, @shape.size)
   claim @columns.size <= max_size
+  claim every at, place in @places { place.describes(@shape.weight(at), @shape.weight(at - 1)) }
 
 pub fn Numbering.new(radix: Radix, repeat_length: Size, size: Size) -> Numbering {
   require 1 <= repeat_length <= size <= max_size
@@ -67,7 +68,9 @@ pub fn Numbering.new(radix: Radix, repeat_length: Size, size: Size) -> Numbering
   var columns = List<List<Tile>>(), places = List<Place>()
   for length in reverse 0..size {
     invariant places.size == size - length, holds_weights(columns, shape, size - length)
+    invariant every at, place in places { place.describes(shape.weight(at), shape.weight(at - 1)) }
 
+    proof counting.weights_shrink_slowly(shape, places.size)
     add_to_columns(edit columns, counts[length], proof_only(shape), proof_only(places.size))
     places.push(Place.new(counts[length], counts[length + 1]))
   }
@@ -184,23 +187,59 @@ fn tile_of(weight: Nat, column: Size) -> Tile {
 }
 
 fn Place.new(weight: Nat, weight_before: Nat) -> Place {
+  proved require weight.value() >= 1, weight_before.value() <= 256 * weight.value()
+
+  claim result.describes(weight.value(), weight_before.value())
+
   shift = weight.bit_length() - fraction_bits
   top = shifted(weight, shift)
-  Place { shift, top, ratio: Bounds.of_quotient(shifted(weight_before, shift), top) }
+  top_before = shifted(weight_before, shift)
+  spec up = big.power(2, -shift)
+  spec down = big.power(2, shift)
+  proof a_weight_has_a_full_top(top, weight.value(), shift + fraction_bits)
+  proof a_top_is_below_a_multiple(top_before, weight_before.value(), top, weight.value(), up, down)
+
+  ratio = Bounds.of_quotient(top_before, top)
+  proof tops_bound_a_quotient(
+    ratio,
+    top_before,
+    weight_before.value(),
+    top,
+    weight.value(),
+    up,
+    down,
+  )
+  Place { shift, top, ratio }
 }
 
 fn shifted(number: Nat, shift: Int) -> u64 {
+  claim is_shifted(result, number.value(), shift)
+
+  proof a_quotient_is_shifted(number.value(), shift)
   moved = if shift >= 0 { number.shr(shift) } else { number.shl(-shift) }
   moved.to_u64() else panic("a weight is at most 256 times the next")
 }
 
 // Bounds the quotient of two numbers, given each of them rounded down.
 inline fn Bounds.of_quotient(dividend: u64, divisor: u64) -> Bounds {
+  proved require unit() / 2 <= divisor < unit(), dividend < 256 * (divisor + 1)
+
+  claim result.fit_tops(dividend, divisor)
+  claim never panics
+
   Bounds { low: divide(dividend, divisor + 1), high: divide(dividend + 1, divisor) + 1 }
 }
 
 inline fn divide(dividend: u64, divisor: u64) -> u64 {
-  (dividend >> whole_bits).div_wide(dividend <<% fraction_bits, divisor).0
+  proved require dividend < 257 * divisor
+
+  claim result * divisor <= dividend * unit() < (result + 1) * divisor, result < 257 * unit()
+  claim never panics
+
+  prove (dividend >> whole_bits) * (1 << 64) + (dividend <<% fraction_bits) == dividend * unit()
+  quotient = (dividend >> whole_bits).div_wide(dividend <<% fraction_bits, divisor).0
+  proof scaling_keeps_order(quotient, 257 * unit(), divisor)
+  quotient
 }
 
 // The spare tile takes the carry out of the last column.
@@ -225,19 +264,39 @@ pub simd fn Numbering.number_of(self, digits: [u8]) -> List<u8> {
 // top bits settle a batch of digits, and only then is the long number brought up to date.
 pub simd fn Numbering.digits_of(self, take number: List<u8>) -> List<u8> {
   require number.size == @number_size()
+  proved require little_endian(number) < @shape.count()
 
+  claim @shape.is_valid(result), @shape.number(result) == little_endian(number)
+  claim never panics
+  claim terminates
+
+  spec whole = little_endian(number)
   var rest = number, digits = List.filled(@places.size, u8(0)), start = 0
   while start < digits.size {
-    count = estimate_digits(rest, @places[start..], edit digits[start..])
+    invariant 0 <= start <= digits.size, digits.size == @shape.size, rest.size == @number_size()
+    invariant @shape.spells(digits[..start], whole, 0)
+    invariant little_endian(rest) == whole - @shape.number(digits[..start])
+    invariant little_endian(rest) < @shape.weight(start - 1)
+    decreases digits.size - start
+
+    spec done = digits[..start]
+    count = @estimate_digits(rest, start, edit digits[start..])
     if count > 0 {
+      prove digits[start..][..count] == digits[start..start + count]
+      prove digits[..start + count] == done + digits[start..start + count]
+      proof counting.spelling_on(@shape, done, digits[start..start + count], whole, 0)
       @add_weighted(edit rest, digits[start..start + count], start, -1)
       start += count
     } else {
       digits[start] = @take_exact_digit(edit rest, start)
+      prove digits[..start + 1] == done + [digits[start]]
+      proof counting.spelling_one_more(@shape, done, digits[start], whole, 0)
       start += 1
     }
   }
 
+  prove digits[..start] == digits
+  proof counting.a_number_spells_a_valid_string(@shape, digits, whole)
   digits
 }
 
@@ -245,43 +304,133 @@ pub simd fn Numbering.digits_of(self, take number: List<u8>) -> List<u8> {
 //
 // After a digit, the quotient's fraction is the new rest over that place's weight. Multiplying it
 // by the next ratio gives the next quotient. The bounds drift apart, until they differ in a digit.
-inline fn estimate_digits(rest: [u8], places: [Place], edit digits: [u8]) -> Size {
-  require digits.size == places.size, places.size > 0
+inline fn Numbering.estimate_digits(self, rest: [u8], start: Size, edit digits: [u8]) -> Size {
+  require start + digits.size == @places.size, digits.size > 0
+  proved require rest.size == @number_size(), little_endian(rest) < @shape.weight(start - 1)
 
-  var quotient = first_quotient(rest, places[0]), count: Size = 0
+  spec whole = little_endian(rest)
+
+  claim result <= digits.size, @shape.spells(digits[..result], whole, start)
+  claim 0 <= whole - @shape.worth(digits[..result], start) < @shape.weight(start + result - 1)
+  claim never panics
+  claim terminates
+
+  places = @places[start..]
+  spec var left = whole
+  var quotient = @first_quotient(rest, start), count: Size = 0
   while quotient.low >> fraction_bits == quotient.high >> fraction_bits {
+    invariant count < digits.size, @shape.spells(digits[..count], whole, start)
+    invariant left == whole - @shape.worth(digits[..count], start),
+      0 <= left < @shape.weight(start + count - 1)
+    invariant quotient.enclose(2 * left + 1, 2 * @shape.weight(start + count))
+    decreases digits.size - count
+
+    spec weight = @shape.weight(start + count)
+    spec done = digits[..count]
+    spec earlier = quotient
+    proof counting.weights_shrink_slowly(@shape, start + count)
+    proof bounds_on_a_digit(quotient, left, weight)
     digits[count] = u8(quotient.low >> fraction_bits)
+    spec digit = digits[count]
+    prove digit == quotient.low / unit(), digit == quotient.high / unit()
+    proof counting.spelling_one_more(@shape, done, digit, whole, start)
+    prove digits[..count + 1] == done + [digit]
     count += 1
     if count == places.size { break }
+
     ratio = places[count].ratio
-    quotient = Bounds {
-      low: (quotient.low <<% whole_bits).mul_high(ratio.low),
-      high: (quotient.high <<% whole_bits).mul_high(ratio.high) + 1,
-    }
+    prove places[count].describes(@shape.weight(start + count), weight)
+    quotient = quotient.fraction_times(ratio)
+    proof a_fraction_times_a_ratio(
+      earlier,
+      ratio,
+      quotient,
+      digit,
+      2 * left + 1,
+      2 * weight,
+      2 * @shape.weight(start + count),
+    )
+    spec left -= digit * weight
   }
 
   count
 }
 
+inline fn Bounds.fraction_times(self, ratio: Bounds) -> Bounds {
+  claim result.low * unit() <= @low % unit() * ratio.low
+  claim @high % unit() * ratio.high < result.high * unit()
+  claim never panics
+
+  prove @low <<% whole_bits == @low % unit() * 512, @high <<% whole_bits == @high % unit() * 512
+  prove pow256(8) == 1 << 64
+  proof product_grows(@high % unit(), ratio.high, unit() - 1, 1 << 64)
+  Bounds {
+    low: (@low <<% whole_bits).mul_high(ratio.low),
+    high: (@high <<% whole_bits).mul_high(ratio.high) + 1,
+  }
+}
+
 // Bounds (rest + 1/2) / weight. The half changes no digit, but without it the last quotients would
 // be whole numbers, which bounds can never settle.
-inline fn first_quotient(rest: [u8], place: Place) -> Bounds {
+inline fn Numbering.first_quotient(self, rest: [u8], index: Size) -> Bounds {
+  spec number = little_endian(rest)
+  spec weight = @shape.weight(index)
+
+  proved require index < @places.size,
+    rest.size == @number_size(),
+    number < @shape.weight(index - 1)
+
+  claim result.enclose(2 * number + 1, 2 * weight)
+  claim never panics
+
+  place = @places[index]
+  spec up = big.power(2, -place.shift)
+  spec down = 2 * big.power(2, place.shift)
+  prove place.describes(weight, @shape.weight(index - 1))
+  proof counting.weights_shrink_slowly(@shape, index)
+  proof a_shift_is_in_range(self, index)
   top = if place.shift < 0 {
+    proof a_short_rest(rest, place, weight)
     (2 * rest.load_le64(0) + 1) << (-place.shift - 1)
   } else {
+    proof a_rest_has_a_short_top(rest, place, weight)
+    proof a_quotient_is_shifted(number, place.shift)
     at = place.shift >> 3
     bit = place.shift & 7
+    prove at == place.shift / 8, bit == place.shift % 8
     (rest.load_le64(at) >> bit) | (rest.load_le64(at + 8) <<% 1 <<% (63 - bit))
   }
 
-  Bounds.of_quotient(top, place.top)
+  prove is_scaled(top, 2 * number + 1, up, down), is_scaled(place.top, 2 * weight, up, down)
+  proof a_top_is_below_a_multiple(top, 2 * number + 1, place.top, 2 * weight, up, down)
+  bounds = Bounds.of_quotient(top, place.top)
+  proof tops_bound_a_quotient(bounds, top, 2 * number + 1, place.top, 2 * weight, up, down)
+  bounds
 }
 
 // Divides `rest` by a place's weight, when the quotient is too near a whole number to estimate.
 fn Numbering.take_exact_digit(self, edit rest: [u8], place: Size) -> u8 {
-  var digit = u8(first_quotient(rest, @places[place]).low >> fraction_bits)
+  spec whole = little_endian(old rest)
+  spec weight = @shape.weight(place)
+
+  proved require place < @places.size, rest.size == @number_size(), whole < @shape.weight(place - 1)
+
+  claim little_endian(rest) == whole - result * weight, little_endian(rest) < weight
+  claim never panics
+  claim terminates
+
+  quotient = @first_quotient(rest, place)
+  proof counting.weights_shrink_slowly(@shape, place)
+  proof bounds_on_a_digit(quotient, whole, weight)
+  var digit = u8(quotient.low >> fraction_bits)
+  prove @shape.worth([digit], place) == digit * weight, @shape.worth([1], place) == weight
+  proof mul_nonnegative(digit, weight)
   @add_weighted(edit rest, [digit], place, -1)
   while not @is_below_weight(rest, place) {
+    invariant little_endian(rest) == whole - digit * weight, little_endian(rest) <= whole
+    decreases 255 - digit
+
+    proof scaling_keeps_order(digit + 1, 256, weight)
     @add_weighted(edit rest, [1], place, -1)
     digit += 1
   }
@@ -290,11 +439,35 @@ fn Numbering.take_exact_digit(self, edit rest: [u8], place: Size) -> u8 {
 }
 
 fn Numbering.is_below_weight(self, number: [u8], place: Size) -> Bool {
+  proved require place < @places.size, number.size == @number_size()
+
+  spec value = little_endian(number)
+  spec weight = @shape.weight(place)
+
+  claim result == (value < weight)
+  claim never panics
+
+  proof {
+    bytewise.above_some_bytes(number, number.size)
+    later_weights_reach_no_further(@shape, 0, place, @columns.size)
+    bytewise.less_is_above_more_bytes(weight, tile_bytes * @columns.size, number.size)
+  }
+
   for limb in reverse 0..number.size / 4 {
+    invariant above(value, 4 * limb) == above(weight, 4 * limb)
+
     column = limb / tile_limbs
     is_stored = column < @columns.size and place < @columns[column].size
     of_weight = if is_stored { @columns[column][place][limb % tile_limbs] } else { 0 }
     of_number = number.load_le32(4 * limb)
+    proof {
+      a_limb_of_a_weight(self, place, limb)
+      bytewise.a_loaded_limb(number, 4 * limb)
+      bytewise.above_a_limb(value, 4 * limb)
+      bytewise.above_a_limb(weight, 4 * limb)
+      bytewise.above_keeps_order(min(value, weight), max(value, weight), 4 * limb)
+    }
+
     if of_number != of_weight { return of_number < of_weight }
   }
 
