@@ -197,3 +197,38 @@ pub proof fn two_loaded_words(bytes: [u8], at: Int) {
   loads_64(bytes, at)
   loads_64(bytes, at + 8)
 }
+
+pub proof fn reversing_swaps_the_ends(bytes: [u8]) {
+  claim big_endian(bytes.reversed()) == little_endian(bytes)
+  claim little_endian(bytes.reversed()) == big_endian(bytes)
+
+  reversed_is_big_endian(bytes)
+  reversed_is_big_endian(bytes.reversed())
+  reversed_twice(bytes)
+}
+
+proof fn reversed_is_big_endian(bytes: [u8]) {
+  claim big_endian(bytes.reversed()) == little_endian(bytes)
+
+  if bytes.size > 0 {
+    reversed_is_big_endian(bytes[1..])
+    prove bytes.reversed()[..bytes.size - 1] == bytes[1..].reversed()
+  }
+}
+
+pub proof fn cut_in_two(bytes: [u8], at: Int) {
+  require 0 <= at <= bytes.size
+
+  spec is_short = every byte in bytes[at..] { byte == 0 }
+
+  claim if is_short {
+    little_endian(bytes) == little_endian(bytes[..at])
+  } else {
+    little_endian(bytes) >= pow256(at)
+  }
+
+  joined(bytes[..at], bytes[at..])
+  prove bytes[..at] + bytes[at..] == bytes
+  just_zeros(bytes[at..])
+  scaling_keeps_order(0, little_endian(bytes[at..]), pow256(at))
+}

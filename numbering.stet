@@ -245,6 +245,16 @@ inline fn divide(dividend: u64, divisor: u64) -> u64 {
 // The spare tile takes the carry out of the last column.
 pub fn Numbering.number_size(self) -> Size { (@columns.size + 1) * tile_bytes }
 
+pub proof fn the_count_fits_a_number(numbering: Numbering) {
+  claim above(numbering.shape.count(), numbering.number_size()) == 0
+
+  count = numbering.shape.count()
+  width = tile_bytes * numbering.columns.size
+  counting.weights_shrink_slowly(numbering.shape, 0)
+  a_rest_is_barely_longer(numbering.shape, count, 0, width)
+  bytewise.less_is_above_more_bytes(count, width + 1, width + tile_bytes)
+}
+
 // Returns the number of a valid string.
 pub simd fn Numbering.number_of(self, digits: [u8]) -> List<u8> {
   proved require @shape.is_valid(digits)

@@ -6,11 +6,16 @@
 
 pub module
 
+part meaning, proofs/stutter
+
 import big { Nat }
 import ./alphabet { Alphabet }
+import ./bytewise
+import ./counting
 import ./numbering { Numbering }
 import ./padding
 import ./reducer { Reducer }
+import ./roots
 
 // Why a Code couldn't be made.
 pub type BadCode = bad_alphabet | bad_block_size(Int) | bad_repeat_length(Int)
@@ -81,16 +86,31 @@ pub type Code {
   alphabet: Alphabet,
   numbering: Frozen<Numbering>,
 } where 1 <= repeat_length <= block_size
+  claim @numbering.shape.radix == @alphabet.radix, @numbering.shape.size == @block_size
+  claim @numbering.shape.repeat_length == @repeat_length
+  // data_size is the most whole bytes that fit.
+  claim pow256(@data_size) <= @numbering.shape.count() < pow256(@data_size + 1)
 
 // Each byte of `alphabet` is a letter, as in "ACGT". This builds a table of about
 // block_size² × log2(alphabet.size) / 16 bytes, so make a Code once and keep it.
 pub fn Code.new(alphabet: [u8], repeat_length: Int, block_size: Int) -> Code fails BadCode {
+  claim succeeds
+    == (2 <= alphabet.size <= 256
+      and alphabet.all_distinct(letter => letter)
+      and 1 <= repeat_length <= block_size <= 1 << 22)
+  claim if succeeds {
+    result.letters() == alphabet
+      and result.repeat_length == repeat_length
+      and result.block_size == block_size
+  }
+
   letters = Alphabet.of(alphabet) else fail :bad_alphabet
   if not (1 <= block_size <= numbering.max_size) { fail :bad_block_size(block_size) }
   if not (1 <= repeat_length <= block_size) { fail :bad_repeat_length(repeat_length) }
 
   numbered = Numbering.new(letters.radix, repeat_length, block_size)
   data_size = (numbered.count.bit_length() - 1) / 8
+  proof whole_bytes_that_fit(numbered.count.value(), numbered.count.bit_length())
   Code { repeat_length, block_size, data_size, alphabet: letters, numbering: Frozen.of(numbered) }
 }
 
@@ -99,6 +119,7 @@ pub fn Code.new(alphabet: [u8], repeat_length: Int, block_size: Int) -> Code fai
 pub fn Code.encode(self, message: [u8]) -> List<List<u8>> fails DoesNotFit {
   if @data_size == 0 { fail :no_room }
   tail_start = message.size.round_down(@data_size)
+  proof a_number_fits_its_bytes(self, @data_size)
   var blocks = message[..tail_start].chunks(@data_size).map(data => @block_for(data))
   blocks.push(@block_for(padding.pad(message[tail_start..], @data_size)))
   blocks
@@ -123,41 +144,94 @@ pub fn Code.decode(self, blocks: [List<u8>]) -> Decoded fails BadMessage {
 
 // Returns the block for exactly data_size bytes, which are read as a little-endian number.
 pub fn Code.encode_block(self, data: [u8]) -> List<u8> fails DoesNotFit {
+  claim fails == (data.size != @data_size)
+  claim if succeeds { @stores(result, data) }
+  claim never panics
+  claim terminates
+
   if data.size != @data_size { fail :wrong_data_size(data.size, @data_size) }
+  proof a_number_fits_its_bytes(self, @data_size)
   @block_for(data)
 }
 
 // Removes a received block's repeats, and returns its data.
 pub fn Code.decode_block(self, received: [u8]) -> Decoded fails Rejected {
+  claim if succeeds { @decodes_to(received, result) }
+  claim if fails reason { @is_reason(received, reason) }
+  claim never panics except [Reducer.count_repeats]
+  claim terminates
+
   @data_of(Reducer.of(received, @repeat_length, @block_size))
 }
 
 // Returns how many strings of block_size letters have no doubled stretch.
-pub fn Code.block_count(self) -> Nat { @numbering.count }
+pub fn Code.block_count(self) -> Nat {
+  claim result.value() == @count()
+
+  @numbering.count
+}
 
 // Returns the block that has this number. They're numbered from 0 up to block_count() - 1.
 pub fn Code.encode_number(self, number: Nat) -> List<u8> fails DoesNotFit {
+  claim fails == (number.value() >= @count())
+  claim if succeeds { @is_block(result) and @number(result) == number.value() }
+
   if number.compare(@numbering.count) >= 0 { fail :number_too_large }
-  @block_for(number.bytes().reversed())
+  bytes = number.bytes()
+  proof bytewise.reversing_swaps_the_ends(bytes)
+  proof if bytes.size > 0 {
+    bytewise.cut_in_two(bytes.reversed(), bytes.size - 1)
+    prove bytes.reversed()[bytes.size - 1..][0] != 0
+    a_number_fits_its_bytes(self, bytes.size - 1)
+  }
+
+  @block_for(bytes.reversed())
 }
 
 // Removes a received block's repeats, and returns its number.
 pub fn Code.decode_number(self, received: [u8]) -> DecodedNumber fails Rejected {
+  claim if succeeds {
+    @is_block(@root(received))
+      and result.number.value() == @number(@root(received))
+      and @has_repeats(received, result.repeats)
+  }
+
+  claim if fails reason { @is_reason(received, reason) and reason is not :unused_block }
+  claim terminates
+
   reducer = Reducer.of(received, @repeat_length, @block_size)
-  DecodedNumber { number: Nat.from_bytes(@number_of(reducer).reversed()), repeats: reducer.repeats }
+  number = @number_of(reducer)
+  proof bytewise.reversing_swaps_the_ends(number)
+  DecodedNumber { number: Nat.from_bytes(number.reversed()), repeats: reducer.repeats }
 }
 
-// The number is little-endian, and less than block_count().
+// The number is little-endian.
 fn Code.block_for(self, number: [u8]) -> List<u8> {
+  proved require little_endian(number) < @count(), number.size <= @numbering.number_size()
+
+  claim @is_block(result), @number(result) == little_endian(number)
+  claim never panics
+  claim terminates
+
   var padded = List.filled(@numbering.number_size(), u8(0))
   padded[..number.size].copy_from(number)
-  @alphabet.to_letters(@numbering.digits_of(padded), @repeat_length)
+  proof bytewise.cut_in_two(padded, number.size)
+  prove padded[..number.size] == number
+  block = @alphabet.to_letters(@numbering.digits_of(padded), @repeat_length)
+  proof a_block_has_valid_digits(self, block)
+  block
 }
 
 fn Code.data_of(self, reducer: Reducer) -> Decoded fails Rejected {
-  proved require reducer.is_valid()
+  proved require @can_read(reducer)
+
+  claim if succeeds { @decodes_to(reducer.seen, result) }
+  claim if fails reason { @is_reason(reducer.seen, reason) }
+  claim never panics
 
   var number = @number_of(reducer)
+  proof a_number_fits_its_bytes(self, @data_size)
+  proof bytewise.cut_in_two(number, @data_size)
   if number[@data_size..].any(byte => byte != 0) { fail :unused_block }
   number.truncate(@data_size)
   Decoded { data: number, repeats: reducer.repeats }
@@ -166,13 +240,31 @@ fn Code.data_of(self, reducer: Reducer) -> Decoded fails Rejected {
 // Returns the little-endian number of the block that the reducer is left with.
 fn Code.number_of(self, reducer: Reducer) -> List<u8> fails Rejected {
   require reducer.max_size == @block_size
-  proved require reducer.is_valid()
+  proved require @can_read(reducer)
 
-  // Nothing is guessed from a root of the wrong size.
-  claim if succeeds { reducer.root() is some(found) and found.size == @block_size }
+  spec block = @root(reducer.seen)
+
+  claim if succeeds {
+    @is_block(block)
+      and little_endian(result) == @number(block)
+      and result.size == @numbering.number_size()
+      and @has_repeats(reducer.seen, reducer.repeats)
+  }
+
+  claim if fails reason {
+    @is_reason(reducer.seen, reason) and reason is not :unused_block
+  }
+
+  claim never panics
 
   root = reducer.root() else fail :too_long
   if root.size < @block_size { fail :too_short(root.size) }
+
+  proof roots.a_root_has_no_doubled_stretch(reducer.seen, @repeat_length)
+  proof a_block_has_valid_digits(self, root)
+  prove every letter in root { @alphabet.has(letter) == @letters().has(letter) } by {
+    alphabet.has_just_its_letters(@alphabet, letter)
+  }
 
   // A letter is only dropped if it equals an earlier one, so the root has every kind received.
   digits = @alphabet.to_digits(root, @repeat_length)
@@ -181,24 +273,44 @@ fn Code.number_of(self, reducer: Reducer) -> List<u8> fails Rejected {
   @numbering.number_of(digits)
 }
 
+spec fn Code.can_read(self, reducer: Reducer) -> Bool {
+  reducer.is_valid() and reducer.repeat_length == @repeat_length and reducer.max_size == @block_size
+}
+
 // Decodes blocks that arrive in pieces. It keeps about block_size + repeat_length bytes of each,
 // however long its repeats have made it.
 pub type Decoder { code: Code, reducer: Reducer }
-  claim @reducer.is_valid()
+  claim @code.can_read(@reducer)
+
+// All the letters of the current block that have been pushed.
+pub spec fn Decoder.received(self) -> [u8] { @reducer.seen }
 
 pub fn Decoder.new(code: Code) -> Decoder {
+  claim identical(result.code, code), result.received() == []
+
   Decoder { code, reducer: Reducer.new(code.repeat_length, code.block_size) }
 }
 
 // Takes the next letters of the current block. Any fault in them is reported by `finish`.
 pub fn Decoder.push(edit self, letters: [u8]) {
+  claim identical(@code, old @code), @received() == (old self).received() + letters
   claim never allocates
+  claim never panics except [Reducer.count_repeats]
+  claim terminates
 
   @reducer.push(letters)
 }
 
 // Ends the current block, and returns its data. The next push starts a new one, even if this fails.
 pub fn Decoder.finish(edit self) -> Decoded fails Rejected {
+  spec received = (old self).received()
+
+  claim if succeeds { @code.decodes_to(received, result) }
+  claim if fails reason { @code.is_reason(received, reason) }
+  claim identical(@code, old @code), @received() == []
+  claim never panics
+  claim terminates
+
   finished = replace(edit @reducer, Reducer.new(@code.repeat_length, @code.block_size))
   @code.data_of(finished)
 }

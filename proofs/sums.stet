@@ -81,7 +81,7 @@ proof fn worth_above_a_limb(
 
 // What's left to divide by a weight has at most one byte more than it.
 proof fn a_rest_is_barely_longer(shape: Shape, rest: Int, place: Int, bytes: Int) {
-  require shape.radix <= 256, 0 <= rest < shape.weight(place - 1)
+  require shape.radix <= 256, 0 <= rest <= shape.weight(place - 1)
   require bytes >= 0, above(shape.weight(place), bytes) == 0
 
   claim above(rest, bytes) < 256
