@@ -232,3 +232,17 @@ pub proof fn cut_in_two(bytes: [u8], at: Int) {
   just_zeros(bytes[at..])
   scaling_keeps_order(0, little_endian(bytes[at..]), pow256(at))
 }
+
+// The lowest bytes of a number, from the lowest up.
+pub spec fn low_bytes(number: Int, count: Int) -> [u8] {
+  decreases count
+  claim result.size == max(count, 0)
+
+  if count <= 0 { [] } else { [u8.wrap(number)] + low_bytes(number / 256, count - 1) }
+}
+
+pub proof fn bytes_come_back_from_their_number(bytes: [u8]) {
+  claim low_bytes(little_endian(bytes), bytes.size) == bytes
+
+  if bytes.size > 0 { bytes_come_back_from_their_number(bytes[1..]) }
+}

@@ -44,3 +44,32 @@ pub spec fn Code.is_reason(self, received: [u8], reason: Rejected) -> Bool {
     :unused_block => @is_block(root) and @number(root) >= pow256(@data_size)
   }
 }
+
+// Whether the root is the block for some data.
+pub spec fn Code.accepts(self, received: [u8]) -> Bool {
+  @is_block(@root(received)) and @number(@root(received)) < pow256(@data_size)
+}
+
+pub spec fn Code.accepts_all(self, blocks: [List<u8>]) -> Bool {
+  every received in blocks { @accepts(received) }
+}
+
+// The data of all of these blocks, once their repeats are removed.
+pub spec fn Code.contents(self, blocks: [List<u8>]) -> [u8] {
+  claim result.size == blocks.size * @data_size
+
+  last = blocks.last() else return []
+  @contents(blocks[..blocks.size - 1]) + bytewise.low_bytes(@number(@root(last)), @data_size)
+}
+
+// Whether the blocks have the message and then its padding, which begins in the last of them.
+pub spec fn Code.has_message(self, blocks: [List<u8>], message: [u8]) -> Bool {
+  @accepts_all(blocks)
+    and padding.is_padded(@contents(blocks), message)
+    and @contents(blocks).size - message.size <= @data_size
+}
+
+// How many letters longer these are than as many blocks.
+pub spec fn Code.extra_letters(self, blocks: [List<u8>]) -> Int {
+  blocks.sum(received => received.size - @block_size)
+}

@@ -62,7 +62,7 @@ pub proof fn any_repeats_are_undone(block: [u8], ends: [Int], length: Int) {
   }
 }
 
-proof fn a_block_is_its_own_root(block: [u8], length: Int) {
+pub proof fn a_block_is_its_own_root(block: [u8], length: Int) {
   require length >= 1, has_no_doubled_stretch(block, length)
 
   claim root(block, length) == block

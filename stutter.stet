@@ -117,22 +117,81 @@ pub fn Code.new(alphabet: [u8], repeat_length: Int, block_size: Int) -> Code fai
 // Encodes a message of any size, as message.size / data_size + 1 blocks. They aren't labeled, so
 // the caller has to keep them apart and in order.
 pub fn Code.encode(self, message: [u8]) -> List<List<u8>> fails DoesNotFit {
+  claim fails == (@data_size == 0)
+  claim if succeeds {
+    result.size == message.size / @data_size + 1 and @has_message(result, message)
+  }
+
+  claim if succeeds {
+    every block in result { @is_block(block) }
+  }
+
+  claim terminates
+
   if @data_size == 0 { fail :no_room }
-  tail_start = message.size.round_down(@data_size)
   proof a_number_fits_its_bytes(self, @data_size)
-  var blocks = message[..tail_start].chunks(@data_size).map(data => @block_for(data))
-  blocks.push(@block_for(padding.pad(message[tail_start..], @data_size)))
+  whole_blocks = message.size / @data_size
+  var blocks = List<List<u8>>()
+  blocks.reserve(whole_blocks + 1)
+  for index in 0..whole_blocks {
+    invariant blocks.size == index, index * @data_size <= message.size
+    invariant @stores_all(blocks, message[..index * @data_size])
+
+    proof mul_monotonic(index + 1, whole_blocks, @data_size)
+    data = message.chunk(index, @data_size)
+    block = @block_for(data)
+    proof storing_one_more(self, blocks, message[..index * @data_size], block, data)
+    prove message[..index * @data_size] + data == message[..(index + 1) * @data_size]
+    blocks.push(block)
+  }
+
+  tail_start = whole_blocks * @data_size
+  padded = padding.pad(message[tail_start..], @data_size)
+  last = @block_for(padded)
+  proof storing_one_more(self, blocks, message[..tail_start], last, padded)
+  proof padding.padding_after_more_bytes(message[..tail_start], padded, message[tail_start..])
+  prove message[..tail_start] + message[tail_start..] == message
+  blocks.push(last)
   blocks
 }
 
 // Returns the message that `encode` was given, and the count of repeats in all of its blocks.
 pub fn Code.decode(self, blocks: [List<u8>]) -> Decoded fails BadMessage {
+  claim if succeeds {
+    @has_message(blocks, result.data) and result.repeats * @repeat_length == @extra_letters(blocks)
+  }
+
+  claim if fails :bad_block(index, reason) {
+    index < blocks.size and @accepts_all(blocks[..index]) and @is_reason(blocks[index], reason)
+  }
+
+  claim if fails :no_end_marker {
+    @accepts_all(blocks) and every message: List<u8> { not @has_message(blocks, message) }
+  }
+
+  claim terminates
+
   var message = List<u8>(), repeats = 0
   for index, received in blocks {
+    invariant index < blocks.size or index == 0
+    invariant @accepts_all(blocks[..index]), message == @contents(blocks[..index])
+    invariant repeats * @repeat_length == @extra_letters(blocks[..index])
+
     block = @decode_block(received) catch reason { fail :bad_block(index, reason) }
+    proof one_more_block(self, blocks, index, block.data)
     repeats += block.repeats
+    prove repeats * @repeat_length == @extra_letters(blocks[..index + 1])
     if index == blocks.size - 1 {
-      message.extend(padding.unpad(block.data) else fail :no_end_marker)
+      prove blocks[..index + 1] == blocks
+      prove every whole: List<u8> {
+        if @has_message(blocks, whole) { padding.unpad(block.data) is not none }
+      } by {
+        a_message_ends_in_the_last_block(self, blocks, message, block.data, whole)
+      }
+
+      tail = padding.unpad(block.data) else fail :no_end_marker
+      proof padding.padding_after_more_bytes(message, block.data, tail)
+      message.extend(tail)
       return Decoded { data: message, repeats }
     }
 

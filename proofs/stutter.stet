@@ -63,3 +63,52 @@ pub proof fn each_block_has_its_own_number(code: Code, a: [u8], b: [u8]) {
     alphabet.no_two_blocks_share_their_digits(code.alphabet, a, b, code.repeat_length)
   }
 }
+
+proof fn one_more_block(code: Code, blocks: [List<u8>], at: Int, data: [u8]) {
+  require 0 <= at < blocks.size, code.stores(code.root(blocks[at]), data)
+
+  claim code.accepts(blocks[at])
+  claim code.contents(blocks[..at + 1]) == code.contents(blocks[..at]) + data
+
+  bytewise.bytes_come_back_from_their_number(data)
+  prove blocks[..at + 1][..at] == blocks[..at]
+}
+
+// Whether the blocks are those for the data, cut into pieces of data_size.
+spec fn Code.stores_all(self, blocks: [List<u8>], data: [u8]) -> Bool {
+  (every block in blocks { @is_block(block) })
+    and @accepts_all(blocks)
+    and @contents(blocks) == data
+}
+
+proof fn storing_one_more(code: Code, blocks: [List<u8>], earlier: [u8], block: [u8], data: [u8]) {
+  require code.stores_all(blocks, earlier), code.stores(block, data)
+
+  claim code.stores_all(blocks + [block], earlier + data)
+
+  roots.a_block_is_its_own_root(block, code.repeat_length)
+  one_more_block(code, blocks + [block], blocks.size, data)
+  prove (blocks + [block])[..blocks.size] == blocks,
+    (blocks + [block])[..blocks.size + 1] == blocks + [block]
+}
+
+proof fn a_message_ends_in_the_last_block(
+  code: Code,
+  blocks: [List<u8>],
+  earlier: [u8],
+  last: [u8],
+  message: [u8],
+) {
+  require code.contents(blocks) == earlier + last,
+    last.size == code.data_size,
+    code.has_message(blocks, message)
+
+  spec size = message.size - earlier.size
+
+  claim 0 <= size < last.size,
+    message == earlier + last[..size],
+    padding.is_padded(last, last[..size])
+
+  prove message == earlier + last[..size]
+  padding.padding_after_more_bytes(earlier, last, last[..size])
+}
