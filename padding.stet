@@ -25,7 +25,9 @@ pub fn pad(tail: [u8], size: Size) -> List<u8> {
 // Returns none if the bytes don't end with padding.
 pub fn unpad(padded: [u8]) -> [u8]? {
   claim if result is some(tail) { is_padded(padded, tail) }
-  claim every size in 0..padded.size { if is_padded(padded, padded[..size]) { result == padded[..size] } }
+  claim every size in 0..padded.size {
+    if is_padded(padded, padded[..size]) { result == padded[..size] }
+  }
 
   end = try padded.find_last_where(byte => byte != 0)
   if padded[end] == marker { padded[..end] } else { none }

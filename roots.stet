@@ -38,6 +38,11 @@ pub spec fn all_make_repeats(ends: [Int], size: Int, length: Int) -> Bool {
   every turn, end in ends { length <= end <= size + turn * length }
 }
 
+// Whether `received` is the block with a repeat made at each of these places in turn.
+pub spec fn is_stuttered(received: [u8], block: [u8], ends: [Int], length: Int) -> Bool {
+  all_make_repeats(ends, block.size, length) and received == stuttered(block, ends, length)
+}
+
 // So the count of repeats that happened can be told from how much longer they made the block.
 pub proof fn each_repeat_adds_a_stretch(block: [u8], ends: [Int], length: Int) {
   require length >= 1, all_make_repeats(ends, block.size, length)
@@ -59,6 +64,63 @@ pub proof fn any_repeats_are_undone(block: [u8], ends: [Int], length: Int) {
     a_repeat_keeps_the_root(stuttered(block, ends[..ends.size - 1], length), end, length)
   } else {
     a_block_is_its_own_root(block, length)
+  }
+}
+
+// The repeats that turn the root of these letters back into them.
+pub spec fn repeats_in(letters: [u8], length: Int) -> [Int] {
+  last = letters.last() else return []
+  start = letters[..letters.size - 1]
+  grown = root(start, length) + [last]
+  is_copy = is_doubled_at(grown, grown.size, length)
+  (if is_copy { [grown.size - length] } else { [] }) + repeats_in(start, length)
+}
+
+// So a root is never a guess: nothing is dropped but what repeats could have added.
+pub proof fn repeats_lead_back_from_the_root(letters: [u8], length: Int) {
+  require length >= 1
+
+  spec ends = repeats_in(letters, length)
+
+  claim all_make_repeats(ends, root(letters, length).size, length)
+  claim stuttered(root(letters, length), ends, length) == letters
+
+  if letters.last() is some(last) {
+    start = letters[..letters.size - 1]
+    earlier = repeats_in(start, length)
+    grown = root(start, length) + [last]
+    repeats_lead_back_from_the_root(start, length)
+    repeats_leave_a_later_letter(root(start, length), last, earlier, length)
+    prove stuttered(grown, earlier, length) == letters
+    if is_doubled_at(grown, grown.size, length) {
+      end = grown.size - length
+      prove repeated(grown[..end], end, length) == grown
+      one_repeat_first(grown[..end], end, earlier, length)
+      prove every turn in 1..ends.size { ends[turn] == earlier[turn - 1] }
+    } else {
+      prove ends == earlier
+    }
+  }
+}
+
+proof fn repeats_leave_a_later_letter(block: [u8], letter: u8, ends: [Int], length: Int) {
+  require length >= 1, all_make_repeats(ends, block.size, length)
+
+  claim stuttered(block + [letter], ends, length) == stuttered(block, ends, length) + [letter]
+
+  if ends.size > 0 {
+    repeats_leave_a_later_letter(block, letter, ends[..ends.size - 1], length)
+    each_repeat_adds_a_stretch(block, ends[..ends.size - 1], length)
+  }
+}
+
+proof fn one_repeat_first(block: [u8], first: Int, ends: [Int], length: Int) {
+  claim stuttered(block, [first] + ends, length)
+    == stuttered(repeated(block, first, length), ends, length)
+
+  if ends.size > 0 {
+    one_repeat_first(block, first, ends[..ends.size - 1], length)
+    prove ([first] + ends)[..ends.size] == [first] + ends[..ends.size - 1]
   }
 }
 

@@ -234,6 +234,8 @@ pub fn Code.block_count(self) -> Nat {
 pub fn Code.encode_number(self, number: Nat) -> List<u8> fails DoesNotFit {
   claim fails == (number.value() >= @count())
   claim if succeeds { @is_block(result) and @number(result) == number.value() }
+  claim never panics
+  claim terminates
 
   if number.compare(@numbering.count) >= 0 { fail :number_too_large }
   bytes = number.bytes()
@@ -256,6 +258,7 @@ pub fn Code.decode_number(self, received: [u8]) -> DecodedNumber fails Rejected 
   }
 
   claim if fails reason { @is_reason(received, reason) and reason is not :unused_block }
+  claim never panics except [Reducer.count_repeats]
   claim terminates
 
   reducer = Reducer.of(received, @repeat_length, @block_size)
@@ -341,11 +344,13 @@ spec fn Code.can_read(self, reducer: Reducer) -> Bool {
 pub type Decoder { code: Code, reducer: Reducer }
   claim @code.can_read(@reducer)
 
+pub spec fn Decoder.is_for(self, code: Code) -> Bool { identical(@code, code) }
+
 // All the letters of the current block that have been pushed.
 pub spec fn Decoder.received(self) -> [u8] { @reducer.seen }
 
 pub fn Decoder.new(code: Code) -> Decoder {
-  claim identical(result.code, code), result.received() == []
+  claim result.is_for(code), result.received() == []
 
   Decoder { code, reducer: Reducer.new(code.repeat_length, code.block_size) }
 }

@@ -1,0 +1,219 @@
+// The rules in NOTES.md, as laws about the calls that users make.
+//
+// The claims here say nothing of roots, digits or weights. They rest only on what roots.stet means
+// by a repeat (`is_stuttered`) and by a doubled stretch, so a slip in the decoding rule or in the
+// numbering couldn't hide in them. This file has no "pub module" line, so users can't import it.
+
+import big { Nat }
+import ./padding
+import ./roots { has_no_doubled_stretch, is_stuttered }
+import ./stutter { Code, Decoded, Decoder }
+
+// Rules 1 and 2: after any repeats, a block gives back its data, and how many there were.
+pub proof fn a_block_survives(code: Code, data: [u8], ends: [Int], received: [u8]) {
+  require data.size == code.data_size
+  require is_stuttered(received, code.encode_block(data), ends, code.repeat_length)
+
+  claim code.decode_block(received).data == data
+  claim code.decode_block(received).repeats == ends.size
+
+  block = code.encode_block(data)
+  repeats_are_seen_through(code, block, ends, received)
+  prove code.decode_block(received) succeeds
+  little_endian_same(code.decode_block(received).data, data)
+}
+
+// The same for a number.
+pub proof fn a_number_survives(code: Code, number: Nat, ends: [Int], received: [u8]) {
+  require number.value() < code.block_count().value()
+  require is_stuttered(received, code.encode_number(number), ends, code.repeat_length)
+
+  claim code.decode_number(received).number.value() == number.value()
+  claim code.decode_number(received).repeats == ends.size
+
+  repeats_are_seen_through(code, code.encode_number(number), ends, received)
+  prove code.decode_number(received) succeeds
+}
+
+// The same for a message, with `ends[i]` for the repeats in block i.
+pub proof fn a_message_survives(
+  code: Code,
+  message: List<u8>,
+  ends: [List<Int>],
+  received: [List<u8>],
+) {
+  require code.data_size > 0
+  require received.size == ends.size, received.size == code.encode(message).size
+  require every i in 0..received.size {
+    is_stuttered(received[i], code.encode(message)[i], ends[i], code.repeat_length)
+  }
+
+  claim code.decode(received).data == message
+  claim code.decode(received).repeats == ends.sum(each => each.size)
+
+  blocks = code.encode(message)
+  repeats_leave_the_contents(code, blocks, ends, received)
+  prove code.has_message(received, message)
+  prove code.decode(received) succeeds
+  decoded = code.decode(received)
+  padding.padding_hides_one_message(code.contents(received), message, decoded.data)
+  scaling_keeps_order(decoded.repeats, ends.sum(each => each.size), code.repeat_length)
+}
+
+// Wherever a block is cut into pieces, a Decoder gives what decode_block gives for the whole.
+pub fn pieces_decode_as_a_whole(code: Code, received: [u8], cuts: [Size]) -> Bool {
+  claim result
+
+  var decoder = Decoder.new(code), at: Size = 0
+  for cut in cuts {
+    invariant at <= received.size, decoder.received() == received[..at], decoder.is_for(code)
+
+    end = min(at + cut, received.size)
+    decoder.push(received[at..end])
+    at = end
+  }
+
+  decoder.push(received[at..])
+  prove decoder.received() == received
+  in_pieces: Decoded? = decoder.finish() catch _ { none }
+  whole: Decoded? = code.decode_block(received) catch _ { none }
+  proof if in_pieces is some(a) and whole is some(b) {
+    little_endian_same(a.data, b.data)
+    scaling_keeps_order(a.repeats, b.repeats, code.repeat_length)
+  }
+
+  in_pieces == whole
+}
+
+// Rule 3: no encoded block has a doubled stretch.
+pub proof fn nothing_encoded_is_doubled(code: Code, data: [u8], number: Nat) {
+  spec length = code.repeat_length
+
+  claim if code.encode_block(data) returns block { has_no_doubled_stretch(block, length) }
+  claim if code.encode_number(number) returns block { has_no_doubled_stretch(block, length) }
+  claim if code.encode(data) returns blocks {
+    every block in blocks { has_no_doubled_stretch(block, length) }
+  }
+}
+
+// Rule 4: every string of the block size with no doubled stretch has a number, which leads back to
+// it. That no number is skipped is `a_number_survives`, with no repeats.
+pub proof fn every_block_has_a_number(code: Code, block: [u8]) {
+  require block.size == code.block_size, has_no_doubled_stretch(block, code.repeat_length)
+  require every letter in block { code.letters().has(letter) }
+
+  claim code.encode_number(code.decode_number(block).number) == block
+
+  roots.a_block_is_its_own_root(block, code.repeat_length)
+  prove code.decode_number(block) succeeds
+  stutter.each_block_has_its_own_number(code, block, block)
+  stutter.each_block_has_its_own_number(
+    code,
+    block,
+    code.encode_number(code.decode_number(block).number),
+  )
+}
+
+// Rule 5: whatever comes by repeats from a string of the wrong length is rejected for its length.
+pub proof fn a_wrong_length_is_rejected(code: Code, reduced: [u8], ends: [Int], received: [u8]) {
+  require has_no_doubled_stretch(reduced, code.repeat_length), reduced.size != code.block_size
+  require is_stuttered(received, reduced, ends, code.repeat_length)
+
+  claim code.decode_block(received) fails :too_short(_) | :too_long
+  claim code.decode_number(received) fails :too_short(_) | :too_long
+
+  roots.any_repeats_are_undone(reduced, ends, code.repeat_length)
+}
+
+// I'm never given a guess: if data is returned, then that many repeats turn its block into exactly
+// what was received. `repeats_in` only has to come up with them.
+pub proof fn no_data_is_guessed(code: Code, received: [u8]) {
+  spec ends = roots.repeats_in(received, code.repeat_length)
+
+  claim if code.decode_block(received) returns decoded {
+    decoded.repeats == ends.size
+      and is_stuttered(received, code.encode_block(decoded.data), ends, code.repeat_length)
+  }
+
+  if code.decode_block(received) returns decoded {
+    the_root_is_that_block(code, received, code.encode_block(decoded.data), decoded.repeats)
+  }
+}
+
+pub proof fn no_number_is_guessed(code: Code, received: [u8]) {
+  spec ends = roots.repeats_in(received, code.repeat_length)
+
+  claim if code.decode_number(received) returns decoded {
+    decoded.repeats == ends.size
+      and is_stuttered(received, code.encode_number(decoded.number), ends, code.repeat_length)
+  }
+
+  if code.decode_number(received) returns decoded {
+    stutter.each_block_has_its_own_number(code, code.root(received), code.root(received))
+    prove decoded.number.value() < code.count()
+    if code.encode_number(decoded.number) returns block {
+      the_root_is_that_block(code, received, block, decoded.repeats)
+    }
+  }
+}
+
+proof fn the_root_is_that_block(code: Code, received: [u8], block: [u8], repeats: Int) {
+  require code.is_block(block),
+    code.is_block(code.root(received)),
+    code.has_repeats(received, repeats)
+  require code.number(block) == code.number(code.root(received))
+
+  spec ends = roots.repeats_in(received, code.repeat_length)
+
+  claim repeats == ends.size, is_stuttered(received, block, ends, code.repeat_length)
+
+  stutter.each_block_has_its_own_number(code, code.root(received), block)
+  roots.repeats_lead_back_from_the_root(received, code.repeat_length)
+  roots.each_repeat_adds_a_stretch(block, ends, code.repeat_length)
+  scaling_keeps_order(repeats, ends.size, code.repeat_length)
+}
+
+proof fn repeats_are_seen_through(code: Code, block: [u8], ends: [Int], received: [u8]) {
+  require code.is_block(block), is_stuttered(received, block, ends, code.repeat_length)
+
+  claim code.root(received) == block, code.root(block) == block
+  claim received.size == block.size + ends.size * code.repeat_length
+  claim every repeats: Int {
+    code.has_repeats(received, repeats) == (repeats == ends.size)
+  }
+
+  roots.any_repeats_are_undone(block, ends, code.repeat_length)
+  roots.a_block_is_its_own_root(block, code.repeat_length)
+  roots.each_repeat_adds_a_stretch(block, ends, code.repeat_length)
+  prove every repeats: Int {
+    code.has_repeats(received, repeats) == (repeats == ends.size)
+  } by {
+    scaling_keeps_order(repeats, ends.size, code.repeat_length)
+  }
+}
+
+proof fn repeats_leave_the_contents(
+  code: Code,
+  blocks: [List<u8>],
+  ends: [List<Int>],
+  received: [List<u8>],
+) {
+  require ends.size == blocks.size, received.size == blocks.size
+  require every i in 0..blocks.size {
+    code.is_block(blocks[i])
+      and code.accepts(blocks[i])
+      and is_stuttered(received[i], blocks[i], ends[i], code.repeat_length)
+  }
+
+  claim code.accepts_all(received), code.contents(received) == code.contents(blocks)
+  claim code.extra_letters(received) == ends.sum(each => each.size) * code.repeat_length
+
+  if blocks.size > 0 {
+    last = blocks.size - 1
+    repeats_leave_the_contents(code, blocks[..last], ends[..last], received[..last])
+    repeats_are_seen_through(code, blocks[last], ends[last], received[last])
+    prove ends.sum(each => each.size) == ends[..last].sum(each => each.size) + ends[last].size
+    prove code.extra_letters(received)
+      == code.extra_letters(received[..last]) + received[last].size - code.block_size
+  }
+}
