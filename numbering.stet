@@ -192,14 +192,13 @@ fn Place.new(weight: Nat, weight_before: Nat) -> Place {
   claim result.describes(weight.value(), weight_before.value())
 
   shift = weight.bit_length() - fraction_bits
+  proof the_tops_of_a_place(weight.value(), weight_before.value(), shift + fraction_bits)
   top = shifted(weight, shift)
   top_before = shifted(weight_before, shift)
+  ratio = Bounds.of_quotient(top_before, top)
+
   spec up = big.power(2, -shift)
   spec down = big.power(2, shift)
-  proof a_weight_has_a_full_top(top, weight.value(), shift + fraction_bits)
-  proof a_top_is_below_a_multiple(top_before, weight_before.value(), top, weight.value(), up, down)
-
-  ratio = Bounds.of_quotient(top_before, top)
   proof tops_bound_a_quotient(
     ratio,
     top_before,
@@ -213,9 +212,10 @@ fn Place.new(weight: Nat, weight_before: Nat) -> Place {
 }
 
 fn shifted(number: Nat, shift: Int) -> u64 {
-  claim is_shifted(result, number.value(), shift)
+  proved require top_of(number.value(), shift) < 1 << 64
 
-  proof a_quotient_is_shifted(number.value(), shift)
+  claim result == top_of(number.value(), shift)
+
   moved = if shift >= 0 { number.shr(shift) } else { number.shl(-shift) }
   moved.to_u64() else panic("a weight is at most 256 times the next")
 }

@@ -104,6 +104,9 @@ pub fn Code.new(alphabet: [u8], repeat_length: Int, block_size: Int) -> Code fai
       and result.block_size == block_size
   }
 
+  claim never panics except ["deep recursion"]  // That's in big's multiplication.
+  claim terminates
+
   letters = Alphabet.of(alphabet) else fail :bad_alphabet
   if not (1 <= block_size <= numbering.max_size) { fail :bad_block_size(block_size) }
   if not (1 <= repeat_length <= block_size) { fail :bad_repeat_length(repeat_length) }
@@ -126,6 +129,7 @@ pub fn Code.encode(self, message: [u8]) -> List<List<u8>> fails DoesNotFit {
     every block in result { @is_block(block) }
   }
 
+  claim never panics
   claim terminates
 
   if @data_size == 0 { fail :no_room }
@@ -169,6 +173,7 @@ pub fn Code.decode(self, blocks: [List<u8>]) -> Decoded fails BadMessage {
     @accepts_all(blocks) and every message: List<u8> { not @has_message(blocks, message) }
   }
 
+  claim never panics except [Reducer.count_repeats, add_repeats]
   claim terminates
 
   var message = List<u8>(), repeats = 0
@@ -179,7 +184,7 @@ pub fn Code.decode(self, blocks: [List<u8>]) -> Decoded fails BadMessage {
 
     block = @decode_block(received) catch reason { fail :bad_block(index, reason) }
     proof one_more_block(self, blocks, index, block.data)
-    repeats += block.repeats
+    repeats = add_repeats(repeats, block.repeats)
     prove repeats * @repeat_length == @extra_letters(blocks[..index + 1])
     if index == blocks.size - 1 {
       prove blocks[..index + 1] == blocks
@@ -200,6 +205,9 @@ pub fn Code.decode(self, blocks: [List<u8>]) -> Decoded fails BadMessage {
 
   fail :no_end_marker
 }
+
+// Like the count for one block, this would overflow after 2^63 repeats.
+inline fn add_repeats(total: Int, more: Int) -> Int { total + more }
 
 // Returns the block for exactly data_size bytes, which are read as a little-endian number.
 pub fn Code.encode_block(self, data: [u8]) -> List<u8> fails DoesNotFit {

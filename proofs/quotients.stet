@@ -26,10 +26,14 @@ spec fn Place.describes(self, weight: Int, weight_before: Int) -> Bool {
     and @ratio.enclose(weight_before, weight)
 }
 
+spec fn top_of(number: Int, shift: Int) -> Int {
+  if shift >= 0 { number / big.power(2, shift) } else { number * big.power(2, -shift) }
+}
+
 proof fn a_quotient_is_shifted(number: Int, shift: Int) {
   require number >= 0
 
-  spec top = if shift >= 0 { number / big.power(2, shift) } else { number * big.power(2, -shift) }
+  spec top = top_of(number, shift)
 
   claim top >= 0, is_shifted(top, number, shift)
 
@@ -80,6 +84,31 @@ proof fn a_weight_has_a_full_top(top: Int, weight: Int, bits: Int) {
     scaling_keeps_order(big.power(2, bits - 1), weight, big.power(2, -shift))
     scaling_keeps_order(weight, big.power(2, bits), big.power(2, -shift))
   }
+}
+
+proof fn the_tops_of_a_place(weight: Int, weight_before: Int, bits: Int) {
+  require bits >= 1,
+    big.power(2, bits - 1) <= weight < big.power(2, bits),
+    0 <= weight_before <= 256 * weight
+
+  spec shift = bits - fraction_bits
+  spec top = top_of(weight, shift)
+  spec top_before = top_of(weight_before, shift)
+
+  claim is_shifted(top, weight, shift), unit() / 2 <= top < unit()
+  claim is_shifted(top_before, weight_before, shift), top_before < 256 * (top + 1)
+
+  a_quotient_is_shifted(weight, shift)
+  a_quotient_is_shifted(weight_before, shift)
+  a_weight_has_a_full_top(top, weight, bits)
+  a_top_is_below_a_multiple(
+    top_before,
+    weight_before,
+    top,
+    weight,
+    big.power(2, -shift),
+    big.power(2, shift),
+  )
 }
 
 // Whether these bound the quotient of any two numbers that round down to the two tops.
