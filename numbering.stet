@@ -13,6 +13,7 @@
 part proofs/table, proofs/sums, proofs/quotients
 
 import big { Nat }
+import cost
 import ./bytewise { above, limb_at }
 import ./counting { Shape }
 
@@ -54,7 +55,7 @@ pub type Numbering {
   claim @shape.radix <= 256, @places.size == @shape.size <= max_size
   claim @count.value() == @shape.count()
   claim holds_weights(@columns, @shape, @shape.size)
-  claim @columns.size <= max_size
+  claim tile_bytes * (@columns.size - 1) < @shape.size
   claim every at, place in @places { place.describes(@shape.weight(at), @shape.weight(at - 1)) }
 
 pub fn Numbering.new(radix: Radix, repeat_length: Size, size: Size) -> Numbering {
@@ -260,6 +261,7 @@ pub simd fn Numbering.number_of(self, digits: [u8]) -> List<u8> {
   proved require @shape.is_valid(digits)
 
   claim result.size == @number_size(), little_endian(result) == @shape.number(digits)
+  claim cost.memory() <= 2 * @shape.size + 256
 
   var number = List.filled(@number_size(), u8(0))
   proof bytewise.just_zeros(number)
