@@ -43,6 +43,15 @@ pub spec fn is_stuttered(received: [u8], block: [u8], ends: [Int], length: Int) 
   all_make_repeats(ends, block.size, length) and received == stuttered(block, ends, length)
 }
 
+// The laws in proved.stet rest on these definitions, so here they are on the README's example.
+pub proof fn an_example() {
+  claim is_stuttered("GATTATTACA", "GATTACA", [5], 3)
+  claim has_no_doubled_stretch("GATTACA", 3), not has_no_doubled_stretch("GATTATTACA", 3)
+
+  // This is where the copy ends.
+  prove is_doubled_at("GATTATTACA", 8, 3)
+}
+
 // So the count of repeats that happened can be told from how much longer they made the block.
 pub proof fn each_repeat_adds_a_stretch(block: [u8], ends: [Int], length: Int) {
   require length >= 1, all_make_repeats(ends, block.size, length)
