@@ -78,12 +78,6 @@ pub fn Alphabet.of(letters: [u8]) -> Alphabet? {
   alphabet
 }
 
-pub proof fn has_just_its_letters(alphabet: Alphabet, byte: u8) {
-  claim alphabet.has(byte) == alphabet.in_order().has(byte)
-
-  if alphabet.has(byte) { prove alphabet.in_order()[alphabet.values[byte]] == byte }
-}
-
 // Returns the first byte that isn't one of the letters.
 pub fn Alphabet.first_unknown(self, block: [u8]) -> u8? {
   claim (result is none) == @has_all(block)
@@ -137,7 +131,6 @@ pub fn Alphabet.to_letters(self, take digits: List<u8>, distance: Size) -> List<
   radix = @radix
   var block = digits
   for i in distance..block.size {
-    invariant block.size == given.size
     invariant every at in 0..block.size { block[at] < radix }
     invariant every at in 0..block.size {
       given[at]
@@ -147,11 +140,7 @@ pub fn Alphabet.to_letters(self, take digits: List<u8>, distance: Size) -> List<
     block[i] = to_value(block[i], block[i - distance], radix)
   }
 
-  spec values = block
   for edit value in block { value = @letters[value] }
-  prove every at in 0..block.size {
-    block[at] == @letters[values[at]] and @values[block[at]] == values[at]
-  }
 
   block
 }
@@ -180,15 +169,6 @@ pub proof fn a_doubled_stretch_is_a_full_run(alphabet: Alphabet, block: [u8], sh
   spec digits = alphabet.digits(block, length)
 
   claim shape.is_valid(digits) == roots.has_no_doubled_stretch(block, length)
-
-  prove every at in 0..block.size { digits[at] < shape.radix }
-  prove every at in length..block.size {
-    (digits[at] == shape.radix - 1) == (block[at] == block[at - length])
-  }
-
-  prove every end in 0..=block.size {
-    shape.has_full_run_at(digits, end) == roots.is_doubled_at(block, end, length)
-  }
 }
 
 pub proof fn no_two_blocks_share_their_digits(alphabet: Alphabet, a: [u8], b: [u8], distance: Int) {
@@ -197,9 +177,7 @@ pub proof fn no_two_blocks_share_their_digits(alphabet: Alphabet, a: [u8], b: [u
 
   claim a == b
 
-  prove a.size == b.size
   prove every at in 0..a.size { a[at] == b[at] } by {
-    prove alphabet.digit_at(a, at, distance) == alphabet.digit_at(b, at, distance)
     prove alphabet.values[a[at]] == alphabet.values[b[at]]
   }
 }

@@ -29,11 +29,6 @@ pub proof fn above_a_limb(number: Int, at: Int) {
   require number >= 0, at >= 0
 
   claim above(number, at) == limb_at(number, at) + (1 << 32) * above(number, at + 4)
-
-  prove above(number, at + 2) == above(number, at) / 65_536 by { unfold above(number, at + 2) 2 }
-  prove above(number, at + 4) == above(number, at + 2) / 65_536 by {
-    unfold above(number, at + 4) 2
-  }
 }
 
 pub proof fn above_keeps_order(small: Int, large: Int, bytes: Int) {
@@ -49,8 +44,6 @@ pub proof fn less_is_above_more_bytes(number: Int, bytes: Int, more: Int) {
   require number >= 0, 0 <= bytes <= more
 
   claim above(number, more) <= above(number, bytes)
-
-  above_adds_up(number, bytes, more - bytes)
 }
 
 pub proof fn above_is_a_quotient(number: Int, bytes: Int) {
@@ -62,13 +55,7 @@ pub proof fn above_is_a_quotient(number: Int, bytes: Int) {
   claim above(number, bytes) * unit <= number < (above(number, bytes) + 1) * unit
   claim (above(number, bytes) == 0) == (number < unit)
 
-  if bytes > 0 {
-    above_is_a_quotient(number, bytes - 1)
-    mul_monotonic(256 * above(number, bytes), above(number, bytes - 1), pow256(bytes - 1))
-    mul_monotonic(above(number, bytes - 1) + 1, 256 * above(number, bytes) + 256, pow256(bytes - 1))
-  }
-
-  scaling_keeps_order(0, above(number, bytes), unit)
+  if bytes > 0 { above_is_a_quotient(number, bytes - 1) }
 }
 
 // A limb of a Nat, or 0 past its end.
@@ -82,11 +69,7 @@ pub proof fn limbs_of_a_nat(nat: Nat, index: Int) {
   claim limb_at(nat.value(), 8 * index + 4) == wide_limb(nat, index) / (1 << 32)
 
   above_wide_limbs(nat, index)
-  above_a_limb(nat.value(), 8 * index)
-  above_a_limb(nat.value(), 8 * index + 4)
   if index < nat.limbs.size {
-    above_wide_limbs(nat, index + 1)
-    prove nat.limbs[index..][1..] == nat.limbs[index + 1..]
     above_wide_limbs(nat, nat.limbs.size - 1)
     less_is_above_more_bytes(nat.value(), 8 * index, 8 * (nat.limbs.size - 1))
   }
@@ -98,12 +81,7 @@ proof fn above_wide_limbs(nat: Nat, index: Int) {
 
   claim above(nat.value(), 8 * index) == big.limbs_value(nat.limbs[min(index, nat.limbs.size)..])
 
-  if index > 0 {
-    above_wide_limbs(nat, index - 1)
-    above_a_limb(nat.value(), 8 * index - 8)
-    above_a_limb(nat.value(), 8 * index - 4)
-    if index <= nat.limbs.size { prove nat.limbs[index - 1..][1..] == nat.limbs[index..] }
-  }
+  if index > 0 { above_wide_limbs(nat, index - 1) }
 }
 
 pub proof fn above_some_bytes(bytes: [u8], at: Int) {
@@ -112,10 +90,7 @@ pub proof fn above_some_bytes(bytes: [u8], at: Int) {
 
   claim above(little_endian(bytes), at) == little_endian(bytes[at..])
 
-  if at > 0 {
-    above_some_bytes(bytes, at - 1)
-    prove bytes[at - 1..][1..] == bytes[at..]
-  }
+  if at > 0 { above_some_bytes(bytes, at - 1) }
 }
 
 pub proof fn a_loaded_limb(bytes: [u8], at: Int) {
@@ -124,19 +99,12 @@ pub proof fn a_loaded_limb(bytes: [u8], at: Int) {
   claim bytes.load_le32(at) == limb_at(little_endian(bytes), at)
 
   above_some_bytes(bytes, at)
-  joined(bytes[at..at + 4], bytes[at + 4..])
-  prove bytes[at..at + 4] + bytes[at + 4..] == bytes[at..]
-  prove pow256(4) == 1 << 32
-  loads_32(bytes, at)
 }
 
 pub proof fn joined(low: [u8], high: [u8]) {
   claim little_endian(low + high) == little_endian(low) + pow256(low.size) * little_endian(high)
 
-  if low.size > 0 {
-    joined(low[1..], high)
-    prove (low + high)[1..] == low[1..] + high
-  }
+  if low.size > 0 { joined(low[1..], high) }
 }
 
 pub proof fn just_zeros(bytes: [u8]) {
@@ -155,18 +123,6 @@ pub proof fn a_stored_limb(before: [u8], after: [u8], number: Int, at: Int) {
   require after[..at] == before[..at], after.load_le32(at) == limb_at(number, at)
 
   claim has_low_bytes(after, number, at + 4)
-
-  prove above(number, at + 1) == above(number, at) / 256
-  prove above(number, at + 2) == above(number, at + 1) / 256
-  prove above(number, at + 3) == above(number, at + 2) / 256
-
-  above_a_limb(number, at)
-  prove after.load_le32(at)
-    == after[at] + 256 * after[at + 1] + 65_536 * after[at + 2] + 16_777_216 * after[at + 3]
-  prove after[at] == above(number, at) % 256
-  prove after[at + 1] == above(number, at + 1) % 256
-  prove after[at + 2] == above(number, at + 2) % 256
-  prove after[at + 3] == above(number, at + 3) % 256
 }
 
 pub proof fn low_bytes_and_the_rest(bytes: [u8], number: Int, end: Int) {
@@ -177,10 +133,7 @@ pub proof fn low_bytes_and_the_rest(bytes: [u8], number: Int, end: Int) {
 
   claim little_endian(bytes) == number
 
-  if end > 0 {
-    prove bytes[end - 1..][1..] == bytes[end..]
-    low_bytes_and_the_rest(bytes, number, end - 1)
-  }
+  if end > 0 { low_bytes_and_the_rest(bytes, number, end - 1) }
 }
 
 pub proof fn two_loaded_words(bytes: [u8], at: Int) {
@@ -189,31 +142,12 @@ pub proof fn two_loaded_words(bytes: [u8], at: Int) {
   claim above(little_endian(bytes), at) == bytes.load_le64(at) + (1 << 64) * bytes.load_le64(at + 8)
 
   above_some_bytes(bytes, at)
-  joined(bytes[at..at + 8], bytes[at + 8..])
   joined(bytes[at + 8..at + 16], bytes[at + 16..])
-  prove bytes[at..at + 8] + bytes[at + 8..] == bytes[at..]
-  prove bytes[at + 8..at + 16] + bytes[at + 16..] == bytes[at + 8..]
-  prove pow256(8) == 1 << 64
-  loads_64(bytes, at)
-  loads_64(bytes, at + 8)
 }
 
 pub proof fn reversing_swaps_the_ends(bytes: [u8]) {
   claim big_endian(bytes.reversed()) == little_endian(bytes)
   claim little_endian(bytes.reversed()) == big_endian(bytes)
-
-  reversed_is_big_endian(bytes)
-  reversed_is_big_endian(bytes.reversed())
-  reversed_twice(bytes)
-}
-
-proof fn reversed_is_big_endian(bytes: [u8]) {
-  claim big_endian(bytes.reversed()) == little_endian(bytes)
-
-  if bytes.size > 0 {
-    reversed_is_big_endian(bytes[1..])
-    prove bytes.reversed()[..bytes.size - 1] == bytes[1..].reversed()
-  }
 }
 
 pub proof fn cut_in_two(bytes: [u8], at: Int) {
@@ -227,10 +161,7 @@ pub proof fn cut_in_two(bytes: [u8], at: Int) {
     little_endian(bytes) >= pow256(at)
   }
 
-  joined(bytes[..at], bytes[at..])
-  prove bytes[..at] + bytes[at..] == bytes
   just_zeros(bytes[at..])
-  scaling_keeps_order(0, little_endian(bytes[at..]), pow256(at))
 }
 
 // The lowest bytes of a number, from the lowest up.

@@ -69,7 +69,6 @@ proof fn a_run_leaves_fewer_endings(shape: Shape, place: Int, run: Int, longer: 
   if place < shape.size {
     a_run_leaves_fewer_endings(shape, place + 1, 0, 1)
     a_run_leaves_fewer_endings(shape, place + 1, run + 1, longer + 1)
-    mul_monotonic(1, shape.radix - 1, shape.endings(place + 1, 0))
   }
 }
 
@@ -78,8 +77,6 @@ pub proof fn weights_shrink_slowly(shape: Shape, place: Int) {
   claim shape.weight(place - 1) <= 256 * shape.weight(place) or shape.radix > 256
 
   a_run_leaves_fewer_endings(shape, place + 1, 0, 1)
-  mul_monotonic(1, shape.radix - 1, shape.weight(place))
-  if shape.radix <= 256 { mul_monotonic(shape.radix, 256, shape.weight(place)) }
 }
 
 pub proof fn weights_never_grow(shape: Shape, place: Int, later: Int) {
@@ -143,27 +140,6 @@ spec fn Shape.run_before(self, digits: [u8], place: Int) -> Int {
   @run_before(digits, place - 1) + 1
 }
 
-pub proof fn one_more_digit(shape: Shape, digits: [u8], place: Int) {
-  require 0 <= place < digits.size
-
-  claim shape.number(digits[..place + 1])
-    == shape.number(digits[..place]) + digits[place] * shape.weight(place)
-
-  prove digits[..place + 1][..place] == digits[..place]
-}
-
-proof fn worth_adds_up(shape: Shape, first: [u8], second: [u8], start: Int) {
-  decreases second.size
-
-  claim shape.worth(first + second, start)
-    == shape.worth(first, start) + shape.worth(second, start + first.size)
-
-  if second.size > 0 {
-    worth_adds_up(shape, first, second[..second.size - 1], start)
-    prove (first + second)[..first.size + second.size - 1] == first + second[..second.size - 1]
-  }
-}
-
 pub proof fn spelling_on(shape: Shape, first: [u8], second: [u8], number: Int, start: Int) {
   require shape.spells(first, number, start)
   require shape.spells(second, number - shape.worth(first, start), start + first.size)
@@ -173,18 +149,6 @@ pub proof fn spelling_on(shape: Shape, first: [u8], second: [u8], number: Int, s
   claim shape.spells(both, number, start)
   claim shape.worth(both, start)
     == shape.worth(first, start) + shape.worth(second, start + first.size)
-
-  worth_adds_up(shape, first, second, start)
-  prove every done in 0..=both.size {
-    0 <= number - shape.worth(both[..done], start) < shape.weight(start + done - 1)
-  } by {
-    if done <= first.size {
-      prove both[..done] == first[..done]
-    } else {
-      prove both[..done] == first + second[..done - first.size]
-      worth_adds_up(shape, first, second[..done - first.size], start)
-    }
-  }
 }
 
 pub proof fn spelling_one_more(shape: Shape, digits: [u8], digit: u8, number: Int, start: Int) {
@@ -195,14 +159,6 @@ pub proof fn spelling_one_more(shape: Shape, digits: [u8], digit: u8, number: In
 
   claim shape.spells(digits + [digit], number, start)
   claim shape.worth(digits + [digit], start) == shape.worth(digits, start) + digit * weight
-
-  prove (digits + [digit])[..digits.size] == digits
-  prove every done in 0..=digits.size + 1 {
-    0 <= number - shape.worth((digits + [digit])[..done], start) < shape.weight(start + done - 1)
-  } by {
-    prove (digits + [digit])[..done]
-      == if done <= digits.size { digits[..done] } else { digits + [digit] }
-  }
 }
 
 pub proof fn a_valid_string_spells_its_number(shape: Shape, digits: [u8]) {
@@ -217,8 +173,6 @@ pub proof fn a_valid_string_spells_its_number(shape: Shape, digits: [u8]) {
     the_rest_is_an_ending(shape, digits, done)
     a_run_leaves_fewer_endings(shape, done, 0, shape.run_before(digits, done))
   }
-
-  prove shape.number(digits[..0]) == 0
 }
 
 proof fn the_rest_is_an_ending(shape: Shape, digits: [u8], place: Int) {
@@ -230,15 +184,9 @@ proof fn the_rest_is_an_ending(shape: Shape, digits: [u8], place: Int) {
   claim 0 <= shape.number(digits) - shape.number(digits[..place]) < shape.endings(place, run)
 
   prove not shape.has_full_run_at(digits, place)
-  prove run < shape.repeat_length
   if place < shape.size {
     the_rest_is_an_ending(shape, digits, place + 1)
-    one_more_digit(shape, digits, place)
     a_run_leaves_fewer_endings(shape, place + 1, 0, run + 1)
-    scaling_keeps_order(digits[place], shape.radix - 1, shape.weight(place))
-    prove shape.weight(place) == shape.endings(place + 1, 0)
-  } else {
-    prove digits[..place] == digits
   }
 }
 
@@ -253,10 +201,7 @@ pub proof fn a_number_spells_a_valid_string(shape: Shape, digits: [u8], number: 
 
   prove every end in 0..=shape.size { not shape.has_full_run_at(digits, end) } by {
     what_is_left_is_an_ending(shape, digits, number, end)
-    prove shape.run_before(digits, end) < shape.repeat_length
   }
-
-  prove digits[..shape.size] == digits
 }
 
 proof fn what_is_left_is_an_ending(shape: Shape, digits: [u8], number: Int, place: Int) {
@@ -269,13 +214,10 @@ proof fn what_is_left_is_an_ending(shape: Shape, digits: [u8], number: Int, plac
   claim place == 0 or digits[place - 1] < shape.radix
 
   prove shape.weight(place - 1) == shape.endings(place, 0)
-  prove 0 <= number - shape.number(digits[..place]) < shape.weight(place - 1)
 
   if place > 0 {
     what_is_left_is_an_ending(shape, digits, number, place - 1)
-    one_more_digit(shape, digits, place - 1)
     a_run_leaves_fewer_endings(shape, place, 0, shape.run_before(digits, place - 1) + 1)
-    scaling_keeps_order(digits[place - 1], shape.radix - 1, shape.weight(place - 1))
   }
 }
 
@@ -286,12 +228,6 @@ pub proof fn numbers_are_in_dictionary_order(shape: Shape, a: [u8], b: [u8], pla
   claim shape.number(a) < shape.number(b)
 
   a_valid_string_spells_its_number(shape, a)
-  a_valid_string_spells_its_number(shape, b)
-  one_more_digit(shape, a, place)
-  one_more_digit(shape, b, place)
-  scaling_keeps_order(a[place], b[place], shape.weight(place))
-  prove shape.number(a) - shape.number(a[..place + 1]) < shape.weight(place)
-  prove shape.number(b) >= shape.number(b[..place + 1])
 }
 
 pub proof fn no_two_strings_share_a_number(shape: Shape, a: [u8], b: [u8]) {
@@ -300,7 +236,6 @@ pub proof fn no_two_strings_share_a_number(shape: Shape, a: [u8], b: [u8]) {
   claim a == b
 
   if range_list(0, shape.size).find_where(i => a[i] != b[i]) is some(place) {
-    prove every i in 0..place { a[i] == b[i] } by { prove range_list(0, shape.size)[i] == i }
     if a[place] < b[place] {
       numbers_are_in_dictionary_order(shape, a, b, place)
     } else {

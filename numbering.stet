@@ -69,7 +69,6 @@ pub fn Numbering.new(radix: Radix, repeat_length: Size, size: Size) -> Numbering
   var columns = List<List<Tile>>(), places = List<Place>()
   for length in reverse 0..size {
     invariant places.size == size - length, holds_weights(columns, shape, size - length)
-    invariant every at, place in places { place.describes(shape.weight(at), shape.weight(at - 1)) }
 
     proof counting.weights_shrink_slowly(shape, places.size)
     add_to_columns(edit columns, counts[length], proof_only(shape), proof_only(places.size))
@@ -116,6 +115,7 @@ fn count_endings(radix: Radix, repeat_length: Size, size: Size) -> List<Nat> {
   counts
 }
 
+// Adds the weight of `place`, to columns that hold the weights before it.
 fn add_to_columns(
   edit columns: List<List<Tile>>,
   weight: Nat,
@@ -136,29 +136,21 @@ fn add_to_columns(
   }
 
   proof later_weights_reach_no_further(shape, 0, place, columns.size)
-  prove if place == 0 { columns.size == 0 } by {
-    prove columns.size == 0 or is_column(columns[0], 0, shape, place)
-  }
 
   for column in 0..weight.limbs.size.ceil_div(tile_limbs / 2) {
     invariant columns.size == max(column, old columns.size)
+
+    // The columns so far have this weight's tile, and the rest are untouched.
     invariant every c in 0..column { is_column(columns[c], c, shape, place + 1) }
     invariant every c in column..columns.size { columns[c] == (old columns)[c] }
 
     tile = tile_of(weight, column)
     proof if column < columns.size {
-      prove is_column(columns[column], column, shape, place)
       later_weights_reach_no_further(shape, columns[column].size, place, column)
-      prove columns[column].size == place
     }
 
     if column == columns.size { columns.push([]) }
     columns[column].push(tile)
-    prove is_column(columns[column], column, shape, place + 1)
-  }
-
-  prove every c in width..columns.size { is_column(columns[c], c, shape, place + 1) } by {
-    prove is_column(columns[c], c, shape, place)
   }
 }
 
@@ -195,21 +187,7 @@ fn Place.new(weight: Nat, weight_before: Nat) -> Place {
   shift = weight.bit_length() - fraction_bits
   proof the_tops_of_a_place(weight.value(), weight_before.value(), shift + fraction_bits)
   top = shifted(weight, shift)
-  top_before = shifted(weight_before, shift)
-  ratio = Bounds.of_quotient(top_before, top)
-
-  spec up = big.power(2, -shift)
-  spec down = big.power(2, shift)
-  proof tops_bound_a_quotient(
-    ratio,
-    top_before,
-    weight_before.value(),
-    top,
-    weight.value(),
-    up,
-    down,
-  )
-  Place { shift, top, ratio }
+  Place { shift, top, ratio: Bounds.of_quotient(shifted(weight_before, shift), top) }
 }
 
 fn shifted(number: Nat, shift: Int) -> u64 {
@@ -237,10 +215,7 @@ inline fn divide(dividend: u64, divisor: u64) -> u64 {
   claim result * divisor <= dividend * unit() < (result + 1) * divisor, result < 257 * unit()
   claim never panics
 
-  prove (dividend >> whole_bits) * (1 << 64) + (dividend <<% fraction_bits) == dividend * unit()
-  quotient = (dividend >> whole_bits).div_wide(dividend <<% fraction_bits, divisor).0
-  proof scaling_keeps_order(quotient, 257 * unit(), divisor)
-  quotient
+  (dividend >> whole_bits).div_wide(dividend <<% fraction_bits, divisor).0
 }
 
 // The spare tile takes the carry out of the last column.
@@ -251,9 +226,7 @@ pub proof fn the_count_fits_a_number(numbering: Numbering) {
 
   count = numbering.shape.count()
   width = tile_bytes * numbering.columns.size
-  counting.weights_shrink_slowly(numbering.shape, 0)
   a_rest_is_barely_longer(numbering.shape, count, 0, width)
-  bytewise.less_is_above_more_bytes(count, width + 1, width + tile_bytes)
 }
 
 // Returns the number of a valid string.
@@ -285,16 +258,13 @@ pub simd fn Numbering.digits_of(self, take number: List<u8>) -> List<u8> {
   spec whole = little_endian(number)
   var rest = number, digits = List.filled(@places.size, u8(0)), start = 0
   while start < digits.size {
-    invariant 0 <= start <= digits.size, digits.size == @shape.size, rest.size == @number_size()
     invariant @shape.spells(digits[..start], whole, 0)
     invariant little_endian(rest) == whole - @shape.number(digits[..start])
-    invariant little_endian(rest) < @shape.weight(start - 1)
     decreases digits.size - start
 
     spec done = digits[..start]
     count = @estimate_digits(rest, start, edit digits[start..])
     if count > 0 {
-      prove digits[start..][..count] == digits[start..start + count]
       prove digits[..start + count] == done + digits[start..start + count]
       proof counting.spelling_on(@shape, done, digits[start..start + count], whole, 0)
       @add_weighted(edit rest, digits[start..start + count], start, -1)
@@ -302,12 +272,10 @@ pub simd fn Numbering.digits_of(self, take number: List<u8>) -> List<u8> {
     } else {
       digits[start] = @take_exact_digit(edit rest, start)
       prove digits[..start + 1] == done + [digits[start]]
-      proof counting.spelling_one_more(@shape, done, digits[start], whole, 0)
       start += 1
     }
   }
 
-  prove digits[..start] == digits
   proof counting.a_number_spells_a_valid_string(@shape, digits, whole)
   digits
 }
@@ -331,7 +299,8 @@ inline fn Numbering.estimate_digits(self, rest: [u8], start: Size, edit digits: 
   spec var left = whole
   var quotient = @first_quotient(rest, start), count: Size = 0
   while quotient.low >> fraction_bits == quotient.high >> fraction_bits {
-    invariant count < digits.size, @shape.spells(digits[..count], whole, start)
+    // The digits so far are certain, and the bounds are those for what they leave.
+    invariant @shape.spells(digits[..count], whole, start)
     invariant left == whole - @shape.worth(digits[..count], start),
       0 <= left < @shape.weight(start + count - 1)
     invariant quotient.enclose(2 * left + 1, 2 * @shape.weight(start + count))
@@ -346,7 +315,6 @@ inline fn Numbering.estimate_digits(self, rest: [u8], start: Size, edit digits: 
     spec digit = digits[count]
     prove digit == quotient.low / unit(), digit == quotient.high / unit()
     proof counting.spelling_one_more(@shape, done, digit, whole, start)
-    prove digits[..count + 1] == done + [digit]
     count += 1
     if count == places.size { break }
 
@@ -368,14 +336,12 @@ inline fn Numbering.estimate_digits(self, rest: [u8], start: Size, edit digits: 
   count
 }
 
+// Drops a quotient's whole part, and multiplies the rest by the ratio, rounding outward.
 inline fn Bounds.fraction_times(self, ratio: Bounds) -> Bounds {
   claim result.low * unit() <= @low % unit() * ratio.low
   claim @high % unit() * ratio.high < result.high * unit()
   claim never panics
 
-  prove @low <<% whole_bits == @low % unit() * 512, @high <<% whole_bits == @high % unit() * 512
-  prove pow256(8) == 1 << 64
-  proof product_grows(@high % unit(), ratio.high, unit() - 1, 1 << 64)
   Bounds {
     low: (@low <<% whole_bits).mul_high(ratio.low),
     high: (@high <<% whole_bits).mul_high(ratio.high) + 1,
@@ -398,7 +364,6 @@ inline fn Numbering.first_quotient(self, rest: [u8], index: Size) -> Bounds {
   place = @places[index]
   spec up = big.power(2, -place.shift)
   spec down = 2 * big.power(2, place.shift)
-  prove place.describes(weight, @shape.weight(index - 1))
   proof counting.weights_shrink_slowly(@shape, index)
   proof a_shift_is_in_range(self, index)
   top = if place.shift < 0 {
@@ -406,15 +371,12 @@ inline fn Numbering.first_quotient(self, rest: [u8], index: Size) -> Bounds {
     (2 * rest.load_le64(0) + 1) << (-place.shift - 1)
   } else {
     proof a_rest_has_a_short_top(rest, place, weight)
-    proof a_quotient_is_shifted(number, place.shift)
     at = place.shift >> 3
     bit = place.shift & 7
-    prove at == place.shift / 8, bit == place.shift % 8
     (rest.load_le64(at) >> bit) | (rest.load_le64(at + 8) <<% 1 <<% (63 - bit))
   }
 
   prove is_scaled(top, 2 * number + 1, up, down), is_scaled(place.top, 2 * weight, up, down)
-  proof a_top_is_below_a_multiple(top, 2 * number + 1, place.top, 2 * weight, up, down)
   bounds = Bounds.of_quotient(top, place.top)
   proof tops_bound_a_quotient(bounds, top, 2 * number + 1, place.top, 2 * weight, up, down)
   bounds
@@ -433,16 +395,12 @@ fn Numbering.take_exact_digit(self, edit rest: [u8], place: Size) -> u8 {
 
   quotient = @first_quotient(rest, place)
   proof counting.weights_shrink_slowly(@shape, place)
-  proof bounds_on_a_digit(quotient, whole, weight)
   var digit = u8(quotient.low >> fraction_bits)
-  prove @shape.worth([digit], place) == digit * weight, @shape.worth([1], place) == weight
-  proof mul_nonnegative(digit, weight)
   @add_weighted(edit rest, [digit], place, -1)
   while not @is_below_weight(rest, place) {
     invariant little_endian(rest) == whole - digit * weight, little_endian(rest) <= whole
     decreases 255 - digit
 
-    proof scaling_keeps_order(digit + 1, 256, weight)
     @add_weighted(edit rest, [1], place, -1)
     digit += 1
   }
@@ -476,7 +434,6 @@ fn Numbering.is_below_weight(self, number: [u8], place: Size) -> Bool {
       a_limb_of_a_weight(self, place, limb)
       bytewise.a_loaded_limb(number, 4 * limb)
       bytewise.above_a_limb(value, 4 * limb)
-      bytewise.above_a_limb(weight, 4 * limb)
       bytewise.above_keeps_order(min(value, weight), max(value, weight), 4 * limb)
     }
 
@@ -502,12 +459,12 @@ inline fn Numbering.add_weighted(self, edit number: [u8], digits: [u8], start: S
   spec var done = 0
   var carry = 0, at = 0
   for index, column in @columns {
+    // The bytes below `at` are finished, and the rest of the sum is still to be added above them.
     invariant done == index, at == tile_bytes * index, -(1 << 31) <= carry <= 1 << 31
     invariant bytewise.has_low_bytes(number, after, at), number[at..] == (old number)[at..]
     invariant above(after, at)
       == above(before, at) + carry + sign * worth_above(@shape, digits, start, at)
 
-    prove is_column(column, index, @shape, @shape.size)
     if column.size <= start {
       proof later_weights_reach_no_further(@shape, column.size, start, index)
       break
@@ -524,7 +481,6 @@ inline fn Numbering.add_weighted(self, edit number: [u8], digits: [u8], start: S
         worth_above_a_limb(@shape, digits, start, column, count, index, limb)
         bytewise.a_loaded_limb(old number, at)
         bytewise.above_a_limb(before, at)
-        bytewise.above_a_limb(after, at)
       }
 
       prove number.load_le32(at) == limb_at(before, at)
@@ -534,7 +490,6 @@ inline fn Numbering.add_weighted(self, edit number: [u8], digits: [u8], start: S
       prove above(after, at)
         == carry
           + (1 << 32) * (above(before, at + 4) + sign * worth_above(@shape, digits, start, at + 4))
-      prove u32.wrap(carry) == limb_at(after, at)
       number.store_le32(at, u32.wrap(carry))
       proof bytewise.a_stored_limb(earlier, number, after, at)
       carry >>= 32
@@ -545,12 +500,10 @@ inline fn Numbering.add_weighted(self, edit number: [u8], digits: [u8], start: S
   }
 
   proof {
-    later_weights_reach_no_further(@shape, 0, start, @columns.size)
     no_worth_is_above_the_weights(@shape, digits, start, done)
     a_rest_is_barely_longer(@shape, before, start, at)
     a_rest_is_barely_longer(@shape, after, start, at)
     bytewise.a_loaded_limb(old number, at)
-    bytewise.above_a_limb(before, at)
     bytewise.above_a_limb(after, at)
     bytewise.above_some_bytes(old number, at + 4)
   }
@@ -559,7 +512,6 @@ inline fn Numbering.add_weighted(self, edit number: [u8], digits: [u8], start: S
   spec earlier = number
   number.store_le32(at, u32(Int(number.load_le32(at)) + carry))
   proof bytewise.a_stored_limb(earlier, number, after, at)
-  prove number[at + 4..] == (old number)[at + 4..]
   proof bytewise.low_bytes_and_the_rest(number, after, at + 4)
 }
 
@@ -572,22 +524,7 @@ inline fn weighted_sums(digits: [u8], tiles: [Tile]) -> [u64; tile_limbs] {
   // Each term is under 2^40, so max_size of them can't wrap.
   var sums = [u64(0); tile_limbs]
   for place, digit in digits {
-    invariant every i in 0..tile_limbs { sums[i] == limb_sum(digits[..place], tiles, i) }
-
-    prove digits[..place + 1][..place] == digits[..place]
-    for i in 0..tile_limbs {
-      invariant every j in 0..tile_limbs {
-        sums[j]
-          == if j < i {
-            limb_sum(digits[..place + 1], tiles, j)
-          } else {
-            limb_sum(digits[..place], tiles, j)
-          }
-      }
-
-      prove limb_sum(digits[..place + 1], tiles, i) == sums[i] + digit * tiles[place][i]
-      sums[i] = sums[i] +% u64(digit) * u64(tiles[place][i])
-    }
+    for i in 0..tile_limbs { sums[i] = sums[i] +% u64(digit) * u64(tiles[place][i]) }
   }
 
   sums

@@ -33,15 +33,6 @@ pub fn unpad(padded: [u8]) -> [u8]? {
   if padded[end] == marker { padded[..end] } else { none }
 }
 
-pub proof fn padding_hides_one_message(padded: [u8], a: [u8], b: [u8]) {
-  require is_padded(padded, a), is_padded(padded, b)
-
-  claim a == b
-}
-
 pub proof fn padding_after_more_bytes(first: [u8], padded: [u8], tail: [u8]) {
   claim is_padded(first + padded, first + tail) == is_padded(padded, tail)
-
-  prove every at in 0..padded.size { padded[at] == (first + padded)[first.size + at] }
-  prove every at in 0..tail.size { tail[at] == (first + tail)[first.size + at] }
 }

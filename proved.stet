@@ -19,7 +19,6 @@ pub proof fn a_block_survives(code: Code, data: [u8], ends: [Int], received: [u8
 
   block = code.encode_block(data)
   repeats_are_seen_through(code, block, ends, received)
-  prove code.decode_block(received) succeeds
   little_endian_same(code.decode_block(received).data, data)
 }
 
@@ -32,7 +31,6 @@ pub proof fn a_number_survives(code: Code, number: Nat, ends: [Int], received: [
   claim code.decode_number(received).repeats == ends.size
 
   repeats_are_seen_through(code, code.encode_number(number), ends, received)
-  prove code.decode_number(received) succeeds
 }
 
 // The same for a message, with `ends[i]` for the repeats in block i.
@@ -53,11 +51,6 @@ pub proof fn a_message_survives(
 
   blocks = code.encode(message)
   repeats_leave_the_contents(code, blocks, ends, received)
-  prove code.has_message(received, message)
-  prove code.decode(received) succeeds
-  decoded = code.decode(received)
-  padding.padding_hides_one_message(code.contents(received), message, decoded.data)
-  scaling_keeps_order(decoded.repeats, ends.sum(each => each.size), code.repeat_length)
 }
 
 // Wherever a block is cut into pieces, a Decoder gives what decode_block gives for the whole.
@@ -105,7 +98,6 @@ pub proof fn every_block_has_a_number(code: Code, block: [u8]) {
   claim code.encode_number(code.decode_number(block).number) == block
 
   roots.a_block_is_its_own_root(block, code.repeat_length)
-  prove code.decode_number(block) succeeds
   stutter.each_block_has_its_own_number(code, block, block)
   stutter.each_block_has_its_own_number(
     code,
@@ -150,7 +142,6 @@ pub proof fn no_number_is_guessed(code: Code, received: [u8]) {
 
   if code.decode_number(received) returns decoded {
     stutter.each_block_has_its_own_number(code, code.root(received), code.root(received))
-    prove decoded.number.value() < code.count()
     if code.encode_number(decoded.number) returns block {
       the_root_is_that_block(code, received, block, decoded.repeats)
     }
@@ -170,7 +161,6 @@ proof fn the_root_is_that_block(code: Code, received: [u8], block: [u8], repeats
   stutter.each_block_has_its_own_number(code, code.root(received), block)
   roots.repeats_lead_back_from_the_root(received, code.repeat_length)
   roots.each_repeat_adds_a_stretch(block, ends, code.repeat_length)
-  scaling_keeps_order(repeats, ends.size, code.repeat_length)
 }
 
 proof fn repeats_are_seen_through(code: Code, block: [u8], ends: [Int], received: [u8]) {
@@ -185,11 +175,6 @@ proof fn repeats_are_seen_through(code: Code, block: [u8], ends: [Int], received
   roots.any_repeats_are_undone(block, ends, code.repeat_length)
   roots.a_block_is_its_own_root(block, code.repeat_length)
   roots.each_repeat_adds_a_stretch(block, ends, code.repeat_length)
-  prove every repeats: Int {
-    code.has_repeats(received, repeats) == (repeats == ends.size)
-  } by {
-    scaling_keeps_order(repeats, ends.size, code.repeat_length)
-  }
 }
 
 proof fn repeats_leave_the_contents(
@@ -212,8 +197,5 @@ proof fn repeats_leave_the_contents(
     last = blocks.size - 1
     repeats_leave_the_contents(code, blocks[..last], ends[..last], received[..last])
     repeats_are_seen_through(code, blocks[last], ends[last], received[last])
-    prove ends.sum(each => each.size) == ends[..last].sum(each => each.size) + ends[last].size
-    prove code.extra_letters(received)
-      == code.extra_letters(received[..last]) + received[last].size - code.block_size
   }
 }

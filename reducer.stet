@@ -101,26 +101,20 @@ pub simd fn Reducer.push(edit self, letters: [u8]) {
 
   spec before = @seen
   spec stream = before + letters
-  proof roots.a_root_keeps_the_last_stretch(before, @repeat_length)
 
   // The first letters have none to be compared with.
   head = min(max(@repeat_length - @size, 0), letters.size)
   @buffer[@size..@size + head].copy_from(letters[..head])
   @size += head
   @seen = proof_only(before + letters[..head])
-  proof if head > 0 {
-    runs.a_short_stream_is_its_own_root(before, @repeat_length)
-    runs.a_short_stream_is_its_own_root(@seen, @repeat_length)
-  }
+  proof if head > 0 { runs.a_short_stream_is_its_own_root(before, @repeat_length) }
 
   // Only the final run of zeros can still be dropped, so give up once the rest is too long.
   var at = head
   while at < letters.size and @size - @run <= @max_size {
     invariant 0 <= at <= letters.size, @seen == before + letters[..at], @is_valid()
-    invariant @repeat_length == old @repeat_length, @max_size == old @max_size
     invariant at == letters.size or @size >= @repeat_length
 
-    prove @holds_root_of(@seen)
     window = letters[at..min(at + window_size, letters.size)]
     is_all_zeros = @push_window(window)
     at += window.size
@@ -128,7 +122,6 @@ pub simd fn Reducer.push(edit self, letters: [u8]) {
   }
 
   proof runs.what_is_settled_stays(stream, @seen.size, stream.size, @repeat_length)
-  prove stream[..@seen.size] == @seen, stream[..stream.size] == stream
   @seen = proof_only(stream)
 }
 
@@ -148,13 +141,8 @@ inline fn Reducer.skip_repeats(edit self, letters: [u8]) -> Size {
   @count_repeats(count)
 
   spec stream = @seen + letters[length..length + count * length]
-  prove every at in @seen.size..stream.size { runs.is_zero_at(stream, at, length) } by {
-    prove stream[at] == letters[length..][at - @seen.size]
-    prove stream[at - length] == letters[at - @seen.size]
-  }
 
   proof runs.over_zeros(stream, @seen.size, stream.size, count, length)
-  prove stream[..@seen.size] == @seen, stream[..stream.size] == stream
   @seen = proof_only(stream)
 
   count * @repeat_length
@@ -177,18 +165,11 @@ inline fn Reducer.push_window(edit self, window: [u8]) -> Bool {
   spec stream = @seen + window
   proof roots.a_root_keeps_the_last_stretch(@seen, length)
   proof roots.a_root_keeps_the_last_stretch(stream, length)
-  prove stream[..start] == @seen, stream[..stream.size] == stream
 
   @buffer[@size..@size + window.size].copy_from(window)
-  prove @buffer[@size - length..@size + window.size] == stream[start - length..]
   changes = nonzero_differences(@buffer, @size, @repeat_length) & low_bits(window.size)
   run_starts = long_run_starts(changes, @repeat_length)
-  prove marks_changes(changes, stream, start, length) by {
-    prove every i in 0..window.size {
-      @buffer[@size + i] == stream[start + i]
-        and @buffer[@size - length + i] == stream[start + i - length]
-    }
-  }
+  prove marks_changes(changes, stream, start, length)
 
   @seen = proof_only(stream)
 
@@ -196,30 +177,22 @@ inline fn Reducer.push_window(edit self, window: [u8]) -> Bool {
   var at = 0
   loop {
     invariant 0 <= at <= window.size, @size <= old @size + at, @seen == stream
-    invariant @repeat_length == length, @max_size == old @max_size, @buffer.size == old @buffer.size
     invariant @holds_root_of(stream[..start + at])
     invariant @buffer[@size..@size + window.size - at] == window[at..]
     decreases window.size - at
 
     spec repeats_before = @repeats
     run_end = next_set_bit(changes, at, window.size)
-    prove every i in start + at..start + run_end { runs.is_zero_at(stream, i, length) } by {
-      prove not has_bit(changes, i - start)
-    }
 
-    spec grown = roots.root(stream[..start + at], length) + stream[start + at..start + run_end]
     @size += run_end - at
     @run += run_end - at
-    prove @buffer[..@size] == grown
     if @run >= @repeat_length {
       @drop_repeats()
       @buffer[@size..@size + window.size - run_end].copy_from(window[run_end..])
     }
 
     proof runs.over_zeros(stream, start + at, start + run_end, @repeats - repeats_before, length)
-    prove @buffer[..@size] == grown[..@size]
     prove @holds_root_of(stream[..start + run_end])
-    prove @buffer[@size..@size + window.size - run_end] == window[run_end..]
 
     if run_end == window.size { return changes == 0 }
     at = next_set_bit(run_starts, run_end, window.size)
@@ -261,20 +234,13 @@ inline fn long_run_starts(changes: u64, length: Size) -> u64 {
   wanted = min(length, window_size)
   var near_change = changes, covered = 1
   while covered < wanted {
-    invariant 1 <= covered <= wanted
     invariant every i in 0..window_size {
       has_bit(near_change, i) != is_clear(changes, i, i + covered)
     }
 
     step = min(covered, wanted - covered)
-    proof spreading_bits(near_change, changes, covered, step)
     near_change |= near_change >> step
     covered += step
-  }
-
-  prove every i in 0..window_size { has_bit(~near_change, i) != has_bit(near_change, i) }
-  prove every i in 0..window_size {
-    is_clear(changes, i, i + length) == is_clear(changes, i, i + covered)
   }
 
   ~near_change
@@ -285,10 +251,6 @@ inline fn next_set_bit(mask: u64, from: Int, end: Int) -> Int {
   proved require 0 <= from <= end <= window_size
 
   claim from <= result <= end, is_clear(mask, from, result), result == end or has_bit(mask, result)
-
-  prove every i in 0..window_size {
-    has_bit(mask & ~low_bits(from), i) == (has_bit(mask, i) and i >= from)
-  }
 
   min(masks.first_set_bit(mask & ~low_bits(from)), end)
 }

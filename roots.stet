@@ -100,14 +100,9 @@ pub proof fn repeats_lead_back_from_the_root(letters: [u8], length: Int) {
     grown = root(start, length) + [last]
     repeats_lead_back_from_the_root(start, length)
     repeats_leave_a_later_letter(root(start, length), last, earlier, length)
-    prove stuttered(grown, earlier, length) == letters
     if is_doubled_at(grown, grown.size, length) {
       end = grown.size - length
-      prove repeated(grown[..end], end, length) == grown
       one_repeat_first(grown[..end], end, earlier, length)
-      prove every turn in 1..ends.size { ends[turn] == earlier[turn - 1] }
-    } else {
-      prove ends == earlier
     }
   }
 }
@@ -129,7 +124,6 @@ proof fn one_repeat_first(block: [u8], first: Int, ends: [Int], length: Int) {
 
   if ends.size > 0 {
     one_repeat_first(block, first, ends[..ends.size - 1], length)
-    prove ([first] + ends)[..ends.size] == [first] + ends[..ends.size - 1]
   }
 }
 

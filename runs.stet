@@ -37,7 +37,6 @@ proof fn a_root_ends_with_its_run(letters: [u8], length: Int) {
     start = letters[..letters.size - 1]
     a_root_ends_with_its_run(start, length)
     after_a_letter(start, last, length)
-    prove start + [last] == letters
   }
 }
 
@@ -52,12 +51,6 @@ proof fn after_a_letter(start: [u8], last: u8, length: Int) {
   claim ends_with_run(root(letters, length), run_of(letters, length), length)
 
   roots.a_root_keeps_the_last_stretch(start, length)
-  prove letters[..start.size] == start
-  prove root(start, length).size <= start.size
-  prove is_zero_at(grown, grown.size - 1, length) == is_zero_at(letters, start.size, length)
-  run = if is_zero_at(letters, start.size, length) { run_of(start, length) + 1 } else { 0 }
-  prove ends_with_run(grown, run, length)
-  prove roots.is_doubled_at(grown, grown.size, length) == (run == length)
 }
 
 // What one more letter of a stream does.
@@ -73,8 +66,6 @@ proof fn one_step(stream: [u8], at: Int, length: Int) {
 
   a_root_ends_with_its_run(stream[..at], length)
   after_a_letter(stream[..at], stream[at], length)
-  prove stream[..at] + [stream[at]] == stream[..at + 1]
-  prove stream[..at + 1][..at] == stream[..at]
 }
 
 // A stretch of zeros lengthens the run, and each `length` of them is a repeat that's dropped.
@@ -96,12 +87,6 @@ pub proof fn over_zeros(stream: [u8], start: Int, end: Int, repeats: Int, length
     one_step(stream, end - 1, length)
     roots.a_root_keeps_the_last_stretch(stream[..end - 1], length)
     zeros_join_the_run(stream, start, end, length)
-    kept = root(stream[..end - 1], length).size
-    prove is_zero_at(stream, end - 1, length)
-    prove kept == grown.size - 1 - earlier * length
-    prove root(stream[..end - 1], length) == grown[..kept]
-    prove is_zero_at(grown, kept, length)
-    prove grown[kept] == stream[end - 1]
   }
 }
 
@@ -118,9 +103,6 @@ proof fn zeros_join_the_run(stream: [u8], start: Int, end: Int, length: Int) {
 
   a_root_ends_with_its_run(stream[..start], length)
   roots.a_root_keeps_the_last_stretch(stream[..start], length)
-  prove every at in before.size..grown.size { is_zero_at(grown, at, length) } by {
-    prove is_zero_at(stream, at - before.size + start, length)
-  }
 }
 
 // Whether `length` zero differences begin at this position, and are over by `end`.
@@ -142,10 +124,6 @@ pub proof fn over_no_repeats(stream: [u8], start: Int, end: Int, length: Int) {
 
   one_step(stream, end - 1, length)
   if start < end - 1 {
-    prove every at in start..end - 1 { not has_repeat_at(stream, at, end - 1, length) } by {
-      prove not has_repeat_at(stream, at, end, length)
-    }
-
     over_no_repeats(stream, start, end - 1, length)
     if start <= end - length { prove not has_repeat_at(stream, end - length, end, length) }
   }

@@ -139,14 +139,12 @@ pub fn Code.encode(self, message: [u8]) -> List<List<u8>> fails DoesNotFit {
   var blocks = List<List<u8>>()
   blocks.reserve(whole_blocks + 1)
   for index in 0..whole_blocks {
-    invariant blocks.size == index, index * @data_size <= message.size
+    // The blocks so far hold the start of the message.
     invariant @stores_all(blocks, message[..index * @data_size])
 
-    proof mul_monotonic(index + 1, whole_blocks, @data_size)
     data = message.chunk(index, @data_size)
     block = @block_for(data)
     proof storing_one_more(self, blocks, message[..index * @data_size], block, data)
-    prove message[..index * @data_size] + data == message[..(index + 1) * @data_size]
     blocks.push(block)
   }
 
@@ -154,8 +152,6 @@ pub fn Code.encode(self, message: [u8]) -> List<List<u8>> fails DoesNotFit {
   padded = padding.pad(message[tail_start..], @data_size)
   last = @block_for(padded)
   proof storing_one_more(self, blocks, message[..tail_start], last, padded)
-  proof padding.padding_after_more_bytes(message[..tail_start], padded, message[tail_start..])
-  prove message[..tail_start] + message[tail_start..] == message
   blocks.push(last)
   blocks
 }
@@ -188,13 +184,9 @@ pub fn Code.decode(self, blocks: [List<u8>]) -> Decoded fails BadMessage {
     block = @decode_block(received) catch reason { fail :bad_block(index, reason) }
     proof one_more_block(self, blocks, index, block.data)
     repeats = add_repeats(repeats, block.repeats)
-    prove repeats * @repeat_length == @extra_letters(blocks[..index + 1])
     if index == blocks.size - 1 {
-      prove blocks[..index + 1] == blocks
       prove every whole: List<u8> {
         if @has_message(blocks, whole) { padding.unpad(block.data) is not none }
-      } by {
-        a_message_ends_in_the_last_block(self, blocks, message, block.data, whole)
       }
 
       tail = padding.unpad(block.data) else fail :no_end_marker
@@ -254,7 +246,6 @@ pub fn Code.encode_number(self, number: Nat) -> List<u8> fails DoesNotFit {
   proof bytewise.reversing_swaps_the_ends(bytes)
   proof if bytes.size > 0 {
     bytewise.cut_in_two(bytes.reversed(), bytes.size - 1)
-    prove bytes.reversed()[bytes.size - 1..][0] != 0
     a_number_fits_its_bytes(self, bytes.size - 1)
   }
 
@@ -291,10 +282,7 @@ fn Code.block_for(self, number: [u8]) -> List<u8> {
   var padded = List.filled(@numbering.number_size(), u8(0))
   padded[..number.size].copy_from(number)
   proof bytewise.cut_in_two(padded, number.size)
-  prove padded[..number.size] == number
-  block = @alphabet.to_letters(@numbering.digits_of(padded), @repeat_length)
-  proof a_block_has_valid_digits(self, block)
-  block
+  @alphabet.to_letters(@numbering.digits_of(padded), @repeat_length)
 }
 
 fn Code.data_of(self, reducer: Reducer) -> Decoded fails Rejected {
@@ -338,9 +326,7 @@ fn Code.number_of(self, reducer: Reducer) -> List<u8> fails Rejected {
 
   proof roots.a_root_has_no_doubled_stretch(reducer.seen, @repeat_length)
   proof a_block_has_valid_digits(self, root)
-  prove every letter in root { @alphabet.has(letter) == @letters().has(letter) } by {
-    alphabet.has_just_its_letters(@alphabet, letter)
-  }
+  prove every letter in root { @alphabet.has(letter) == @letters().has(letter) }
 
   // A letter is only dropped if it equals an earlier one, so the root has every kind received.
   digits = @alphabet.to_digits(root, @repeat_length)

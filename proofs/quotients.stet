@@ -30,21 +30,6 @@ spec fn top_of(number: Int, shift: Int) -> Int {
   if shift >= 0 { number / big.power(2, shift) } else { number * big.power(2, -shift) }
 }
 
-proof fn a_quotient_is_shifted(number: Int, shift: Int) {
-  require number >= 0
-
-  spec top = top_of(number, shift)
-
-  claim top >= 0, is_shifted(top, number, shift)
-
-  if shift >= 0 {
-    quotient_bound(number, big.power(2, shift), top)
-    quotient_bound(number, big.power(2, shift), top + 1)
-  } else {
-    mul_nonnegative(number, big.power(2, -shift))
-  }
-}
-
 // Shifting keeps the order of two numbers, and at most the ratio between them.
 proof fn a_top_is_below_a_multiple(
   top: Int,
@@ -59,9 +44,6 @@ proof fn a_top_is_below_a_multiple(
     number <= 256 * other
 
   claim top < 256 * (other_top + 1)
-
-  mul_monotonic(number, 256 * other, up)
-  scaling_keeps_order(top, 256 * (other_top + 1), down)
 }
 
 proof fn a_weight_has_a_full_top(top: Int, weight: Int, bits: Int) {
@@ -71,18 +53,10 @@ proof fn a_weight_has_a_full_top(top: Int, weight: Int, bits: Int) {
   claim unit() / 2 <= top < unit()
 
   shift = bits - fraction_bits
-  big.power_of_two_is_shift(fraction_bits)
-  big.power_of_two_is_shift(fraction_bits - 1)
   if shift >= 0 {
     big.exponents_add(2, fraction_bits, shift)
-    big.exponents_add(2, fraction_bits - 1, shift)
-    scaling_keeps_order(top, unit(), big.power(2, shift))
-    scaling_keeps_order(top + 1, unit() / 2, big.power(2, shift))
   } else {
     big.exponents_add(2, bits, -shift)
-    big.exponents_add(2, bits - 1, -shift)
-    scaling_keeps_order(big.power(2, bits - 1), weight, big.power(2, -shift))
-    scaling_keeps_order(weight, big.power(2, bits), big.power(2, -shift))
   }
 }
 
@@ -98,17 +72,7 @@ proof fn the_tops_of_a_place(weight: Int, weight_before: Int, bits: Int) {
   claim is_shifted(top, weight, shift), unit() / 2 <= top < unit()
   claim is_shifted(top_before, weight_before, shift), top_before < 256 * (top + 1)
 
-  a_quotient_is_shifted(weight, shift)
-  a_quotient_is_shifted(weight_before, shift)
   a_weight_has_a_full_top(top, weight, bits)
-  a_top_is_below_a_multiple(
-    top_before,
-    weight_before,
-    top,
-    weight,
-    big.power(2, -shift),
-    big.power(2, shift),
-  )
 }
 
 // Whether these bound the quotient of any two numbers that round down to the two tops.
@@ -131,16 +95,6 @@ proof fn tops_bound_a_quotient(
     bounds.fit_tops(x_top, y_top)
 
   claim bounds.enclose(x, y)
-
-  mul_monotonic(y * up, (y_top + 1) * down, bounds.low)
-  mul_monotonic(bounds.low * (y_top + 1), x_top * unit(), down)
-  prove bounds.low * y * up <= x * unit() * up
-  scaling_keeps_order(bounds.low * y, x * unit(), up)
-
-  mul_monotonic(y_top * down, y * up, bounds.high)
-  mul_monotonic((x_top + 1) * unit(), bounds.high * y_top, down)
-  prove x * unit() * up < bounds.high * y * up
-  scaling_keeps_order(x * unit(), bounds.high * y, up)
 }
 
 // The lower bound's whole part is never too large a digit, and the upper one's is never too small.
@@ -149,10 +103,6 @@ proof fn bounds_on_a_digit(bounds: Bounds, rest: Int, weight: Int) {
 
   claim (bounds.low / unit()) * weight <= rest < (bounds.high / unit() + 1) * weight
   claim if rest < 256 * weight { bounds.low / unit() < 256 }
-
-  mul_monotonic(bounds.low / unit() * unit(), bounds.low, weight)
-  mul_monotonic(bounds.high, (bounds.high / unit() + 1) * unit(), weight)
-  scaling_keeps_order(bounds.low / unit(), 256, weight)
 }
 
 proof fn a_fraction_times_a_ratio(
@@ -174,8 +124,6 @@ proof fn a_fraction_times_a_ratio(
 
   prove low * y <= (x - digit * y) * unit() < high * y
   mul_monotonic(next.low * unit(), low * ratio.low, z)
-  mul_monotonic(ratio.low * z, y * unit(), low)
-  mul_monotonic(high * ratio.high, next.high * unit(), z)
   mul_monotonic(y * unit(), ratio.high * z, high)
 }
 
@@ -194,10 +142,7 @@ proof fn a_short_rest(rest: [u8], place: Place, weight: Int) {
 
   up = big.power(2, -place.shift)
   big.power_of_two_is_shift(-place.shift - 1)
-  prove up == 2 * (1 << (-place.shift - 1))
   scaling_keeps_order(doubled, 512 * weight, up)
-  mul_monotonic(2, up, doubled)
-  bytewise.two_loaded_words(rest, 0)
 }
 
 // The bits of a rest that `first_quotient` reads are all that it has from there up.
@@ -212,10 +157,8 @@ proof fn a_rest_has_a_short_top(rest: [u8], place: Place, weight: Int) {
   claim top == (rest.load_le64(at) >> bit) | (rest.load_le64(at + 8) <<% 1 <<% (63 - bit))
 
   number = little_endian(rest)
-  a_quotient_is_shifted(number, place.shift)
   a_top_is_below_a_multiple(top, number, place.top, weight, 1, big.power(2, place.shift))
   shifting_by_bytes_and_bits(number, at, bit)
-  prove above(number, at) < 1 << 70 by { cases bit }
   bytewise.two_loaded_words(rest, at)
   two_words_shifted(rest.load_le64(at), rest.load_le64(at + 8), bit, top)
 }
@@ -231,24 +174,13 @@ proof fn shifting_by_bytes_and_bits(number: Int, bytes: Int, bit: Int) {
   big.exponents_add(2, 8 * bytes, bit)
   big.power_of_two_is_shift(bit)
   bytewise.above_is_a_quotient(number, bytes)
-  a_quotient_is_shifted(number, 8 * bytes + bit)
-  prove top * (1 << bit) * pow256(bytes) <= number < (top + 1) * (1 << bit) * pow256(bytes) by {
-    cases bit
-  }
-
-  scaling_keeps_order(top * (1 << bit), above(number, bytes) + 1, pow256(bytes))
-  scaling_keeps_order(above(number, bytes), (top + 1) * (1 << bit), pow256(bytes))
 }
 
 proof fn two_words_shifted(low: u64, high: u64, bit: Int, top: Int) {
   require 0 <= bit < 8, 0 <= top < 1 << 63
   require top * (1 << bit) <= low + (1 << 64) * high < (top + 1) * (1 << bit)
 
-  claim top == (low >> bit) | (high <<% 1 <<% (63 - bit)) by { cases bit }
-
-  prove high < 1 << bit by { cases bit }
-  prove (low >> bit) | (high <<% 1 <<% (63 - bit))
-    == (low >> bit) + (high <<% 1 <<% (63 - bit)) by bits
+  claim top == (low >> bit) | (high <<% 1 <<% (63 - bit))
 }
 
 // A weight's top bits are within the table's width.
@@ -263,10 +195,7 @@ proof fn a_shift_is_in_range(numbering: Numbering, place: Int) {
   bytewise.above_is_a_quotient(numbering.shape.weight(place), width)
   big.pow256_is_power_of_two(width)
   prove described.describes(numbering.shape.weight(place), numbering.shape.weight(place - 1))
-  if described.shift >= 8 * width {
-    big.power_of_two_is_monotonic(8 * width, described.shift)
-    mul_monotonic(1, described.top, big.power(2, described.shift))
-  }
+  if described.shift >= 8 * width { big.power_of_two_is_monotonic(8 * width, described.shift) }
 }
 
 // The limb that `is_below_weight` finds is the weight's, whether it's stored or not.
@@ -285,10 +214,7 @@ proof fn a_limb_of_a_weight(numbering: Numbering, place: Int, limb: Int) {
     later_weights_reach_no_further(numbering.shape, 0, place, columns.size)
     bytewise.less_is_above_more_bytes(weight, tile_bytes * columns.size, 4 * limb)
   } else {
-    prove is_column(columns[column], column, numbering.shape, numbering.shape.size)
-    if is_stored {
-      prove is_tile_of(columns[column][place], weight, column)
-    } else {
+    if not is_stored {
       later_weights_reach_no_further(numbering.shape, columns[column].size, place, column)
       bytewise.less_is_above_more_bytes(weight, tile_bytes * column, 4 * limb)
     }

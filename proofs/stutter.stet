@@ -10,10 +10,6 @@ proof fn a_block_has_valid_digits(code: Code, letters: [u8]) {
   claim code.is_block(letters)
     == (code.alphabet.has_all(letters) and code.numbering.shape.is_valid(digits))
 
-  prove every letter in letters { code.alphabet.has(letter) == code.letters().has(letter) } by {
-    alphabet.has_just_its_letters(code.alphabet, letter)
-  }
-
   if code.alphabet.has_all(letters) {
     alphabet.a_doubled_stretch_is_a_full_run(code.alphabet, letters, code.numbering.shape)
   }
@@ -27,9 +23,6 @@ proof fn whole_bytes_that_fit(count: Int, bits: Int) {
   claim pow256(bytes) <= count < pow256(bytes + 1)
 
   big.pow256_is_power_of_two(bytes)
-  big.pow256_is_power_of_two(bytes + 1)
-  big.power_of_two_is_monotonic(8 * bytes, bits - 1)
-  big.power_of_two_is_monotonic(bits, 8 * bytes + 8)
 }
 
 proof fn a_number_fits_its_bytes(code: Code, bytes: Int) {
@@ -51,7 +44,6 @@ pub proof fn each_block_has_its_own_number(code: Code, a: [u8], b: [u8]) {
   claim (code.number(a) == code.number(b)) == (a == b)
 
   a_block_has_valid_digits(code, a)
-  a_block_has_valid_digits(code, b)
   digits = code.alphabet.digits(a, code.repeat_length)
   counting.a_valid_string_spells_its_number(code.numbering.shape, digits)
   if code.number(a) == code.number(b) {
@@ -71,7 +63,6 @@ proof fn one_more_block(code: Code, blocks: [List<u8>], at: Int, data: [u8]) {
   claim code.contents(blocks[..at + 1]) == code.contents(blocks[..at]) + data
 
   bytewise.bytes_come_back_from_their_number(data)
-  prove blocks[..at + 1][..at] == blocks[..at]
 }
 
 // Whether the blocks are those for the data, cut into pieces of data_size.
@@ -88,27 +79,4 @@ proof fn storing_one_more(code: Code, blocks: [List<u8>], earlier: [u8], block: 
 
   roots.a_block_is_its_own_root(block, code.repeat_length)
   one_more_block(code, blocks + [block], blocks.size, data)
-  prove (blocks + [block])[..blocks.size] == blocks,
-    (blocks + [block])[..blocks.size + 1] == blocks + [block]
-}
-
-proof fn a_message_ends_in_the_last_block(
-  code: Code,
-  blocks: [List<u8>],
-  earlier: [u8],
-  last: [u8],
-  message: [u8],
-) {
-  require code.contents(blocks) == earlier + last,
-    last.size == code.data_size,
-    code.has_message(blocks, message)
-
-  spec size = message.size - earlier.size
-
-  claim 0 <= size < last.size,
-    message == earlier + last[..size],
-    padding.is_padded(last, last[..size])
-
-  prove message == earlier + last[..size]
-  padding.padding_after_more_bytes(earlier, last, last[..size])
 }

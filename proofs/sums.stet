@@ -67,14 +67,11 @@ proof fn worth_above_a_limb(
     worth_above_a_limb(shape, earlier, start, tiles, count, column, limb)
     bytewise.above_a_limb(shape.weight(place), at)
     if place < tiles.size {
-      prove is_tile_of(tiles[place], shape.weight(place), column)
       prove tiles[start..start + count][digits.size - 1][limb] == limb_at(shape.weight(place), at)
       prove stored == digits, earlier[..min(earlier.size, count)] == earlier
     } else {
       later_weights_reach_no_further(shape, tiles.size, place, column)
       bytewise.less_is_above_more_bytes(shape.weight(place), tile_bytes * column, at)
-      prove above(shape.weight(place), at) == 0, above(shape.weight(place), at + 4) == 0
-      prove earlier[..min(earlier.size, count)] == stored
     }
   }
 }

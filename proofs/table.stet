@@ -47,10 +47,7 @@ proof fn the_table_is_narrow(columns: [List<Tile>], shape: Shape) {
 
   claim 1 <= columns.size, tile_bytes * (columns.size - 1) < shape.size
 
-  prove reaches(shape.weight(0), 0)
-
   last = columns.size - 1
-  prove is_column(columns[last], last, shape, shape.size)
   later_weights_reach_no_further(shape, 0, columns[last].size - 1, last)
   a_weight_has_a_byte_for_each_place(shape, 0)
   bytewise.above_is_a_quotient(shape.weight(0), shape.size)
