@@ -63,20 +63,46 @@ briefly takes over twice its size. So memory runs out long before the largest bl
 Repeats cost no memory, and five billion in a row are removed in about half a second.
 
 ## What's proved, and what's tested
-Proved:
-- The rule that the decoder follows, which is to drop each copy as soon as it's complete, gives back
-  any block that has no doubled stretch, after any sequence of repeats. What it leaves never has a
-  doubled stretch. That's a proof about the rule, in roots.stet. That the fast code follows the rule
-  is only tested.
-- No data or number is returned unless what's left of a block has exactly the block size.
-- `Decoder.push` never allocates memory.
-- The difference between two letters can be undone, and is zero only if they're the same.
-- Removing a message's padding undoes adding it.
+Proved of the code that you call, for every alphabet, repeat length and block size. proved.stet has
+the first six as laws, and the rest are claims in stutter.stet.
+- **Your data comes back, with the true count of repeats.** That holds for a block, a number or a
+  whole message, after any sequence of repeats within its blocks, even repeats of repeats.
+- **Pieces make no difference.** Wherever a block is cut, a `Decoder` gives the data and the count
+  that `decode_block` would, and rejects the same blocks.
+- **No encoded block has a doubled stretch.**
+- **Every string of the block size with no doubled stretch has a number of its own,** and every
+  number below `block_count()` has a string.
+- **A block that reduces to the wrong length is rejected,** as too short or too long.
+- **Nothing is guessed.** If a block decodes, then what you gave is exactly the block for that data
+  or number, with that many repeats made in it.
+- The reason for a rejection is true of the block, and `decode` names the first bad one. It only
+  reports a missing end marker if the blocks hold no message.
+- Encoding and `Code.new` refuse only what doesn't fit, and `data_size` is the most bytes that do.
+- **Repeats cost no memory.** `Decoder.push` never allocates. What the other calls that decode may
+  allocate depends only on the block size, and for `decode` on the count of blocks.
+- **Every call that makes a code, encodes or decodes comes to an end, and no input makes it panic,**
+  apart from the limits below.
 
-Tested, against the slow versions in plain.tests, on every short string and on random long ones:
-- The decoder removes and counts the right repeats, wherever its input is cut into pieces.
-- The numbering covers exactly the strings with no doubled stretch, so no encoded block has one.
-- Blocks and messages come back exactly. test/large.stet tries blocks of 10,000 letters, and over
-  four billion repeats.
+Where the proofs stop:
+- They take the definitions of a repeat and of a doubled stretch in roots.stet as right, and rely on
+  the claims of Stet's own `std` and `big`.
+- They're about calls that don't run out of memory, as a very large block size will. Nor do they
+  cover the stack that `big` needs to multiply, in `Code.new`.
+- A count of repeats is checked at run time, and panics at 2^63.
+- The limits on memory are proved in Stet's model of allocation, and are loose: about 32 bytes for
+  each letter of the block size, and 4 KB more. test/memory.stet measures the built decoder on 30
+  million repeats.
+- Nothing is proved about speed, about damage other than repeats, beyond what's said above, or about
+  a repeat that spans two blocks.
 
-Indexes and arithmetic that the compiler couldn't prove safe are checked at run time.
+Only tested:
+- That blocks stored earlier stay readable. The proofs would allow another numbering, so
+  stored.tests holds the exact blocks of several messages.
+- Which failure `Code.new` and the encoders give, and the text of each failure.
+
+The tests also compare the code with the slow versions in plain.tests, on every short string and on
+random long ones. test/large.stet tries blocks of 10,000 letters, and over four billion repeats.
+
+To read the proofs, start with proved.stet, and meaning.stet for the terms in stutter.stet's claims.
+The reducer is tied to roots.stet by runs.stet, and the numbering to counting.stet by bytewise.stet
+and proofs/.
