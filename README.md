@@ -78,8 +78,8 @@ the first six as laws, and the rest are claims in stutter.stet.
 - The reason for a rejection is true of the block, and `decode` names the first bad one. It only
   reports a missing end marker if the blocks hold no message.
 - Encoding and `Code.new` refuse only what doesn't fit, and `data_size` is the most bytes that do.
-- **Repeats cost no memory.** `Decoder.push` never allocates. What the other calls that decode may
-  allocate depends only on the block size, and for `decode` on the count of blocks.
+- **Removing repeats takes no memory.** `Decoder.push` never allocates, and nor does the step that
+  removes them in the other calls. It works in a buffer whose size the code's settings fix.
 - **Every call that makes a code, encodes or decodes comes to an end, and no input makes it panic,**
   apart from the limits below.
 
@@ -89,13 +89,12 @@ Where the proofs stop:
 - They're about calls that don't run out of memory, as a very large block size will. Nor do they
   cover the stack that `big` needs to multiply, in `Code.new`.
 - A count of repeats is checked at run time, and panics at 2^63.
-- The limits on memory are proved in Stet's model of allocation, and are loose: about 32 bytes for
-  each letter of the block size, and 4 KB more. test/memory.stet measures the built decoder on 30
-  million repeats.
 - Nothing is proved about speed, about damage other than repeats, beyond what's said above, or about
   a repeat that spans two blocks.
 
 Only tested:
+- That the rest of `decode`, `decode_block`, `decode_number` and `finish` takes no memory for
+  repeats either. test/memory.stet measures the peak of each on 30 million repeats.
 - That blocks stored earlier stay readable. The proofs would allow another numbering, so
   stored.tests holds the exact blocks of several messages.
 - Which failure `Code.new` and the encoders give, and the text of each failure.

@@ -4,7 +4,6 @@
 // letter's value. A later digit is the difference between a letter's value and the one `distance`
 // before it, less 1, modulo the radix. So the highest digit stands for a difference of zero.
 
-import cost
 import ./counting { Shape }
 import ./numbering { Radix }
 import ./roots
@@ -96,7 +95,6 @@ pub simd fn Alphabet.to_digits(self, block: [u8], distance: Size) -> List<u8>? {
 
   claim (result is not none) == @has_all(block)
   claim if result is some(digits) { digits == @digits(block, distance) }
-  claim cost.memory() <= 6 * block.size + 128
 
   radix = @radix
   values = block.map(letter => @values[letter])

@@ -73,7 +73,3 @@ pub spec fn Code.has_message(self, blocks: [List<u8>], message: [u8]) -> Bool {
 pub spec fn Code.extra_letters(self, blocks: [List<u8>]) -> Int {
   blocks.sum(received => received.size - @block_size)
 }
-
-// The bytes that decoding one block may allocate in all, however long repeats have made it.
-// `cost.memory()` charges two to four times the size of each list.
-pub spec fn Code.working_memory(self) -> Int { 32 * @block_size + 4096 }

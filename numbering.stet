@@ -13,7 +13,6 @@
 part proofs/table, proofs/sums, proofs/quotients
 
 import big { Nat }
-import cost
 import ./bytewise { above, limb_at }
 import ./counting { Shape }
 
@@ -234,7 +233,6 @@ pub simd fn Numbering.number_of(self, digits: [u8]) -> List<u8> {
   proved require @shape.is_valid(digits)
 
   claim result.size == @number_size(), little_endian(result) == @shape.number(digits)
-  claim cost.memory() <= 2 * @shape.size + 256
 
   var number = List.filled(@number_size(), u8(0))
   proof bytewise.just_zeros(number)

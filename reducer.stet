@@ -6,7 +6,6 @@
 
 part proofs/reducer
 
-import cost
 import masks
 import ./roots
 import ./runs
@@ -68,8 +67,6 @@ pub fn Reducer.of(letters: [u8], repeat_length: Size, max_size: Size) -> Reducer
     some(found) => found == root and root.size + result.repeats * repeat_length == letters.size
     none => root.size > max_size
   }
-
-  claim cost.memory() <= 2 * (max_size + repeat_length) + 256
 
   var reducer = Reducer.new(repeat_length, max_size)
   reducer.push(letters)

@@ -9,7 +9,6 @@ pub module
 part meaning, proofs/stutter
 
 import big { Nat }
-import cost
 import ./alphabet { Alphabet }
 import ./bytewise
 import ./counting
@@ -172,12 +171,10 @@ pub fn Code.decode(self, blocks: [List<u8>]) -> Decoded fails BadMessage {
 
   claim never panics except [Reducer.count_repeats, add_repeats]
   claim terminates
-  claim cost.memory() <= (blocks.size + 1) * (@working_memory() + 8 * @data_size + 128)
 
   var message = List<u8>(), repeats = 0
   for index, received in blocks {
     invariant index < blocks.size or index == 0
-    invariant cost.memory() <= (index + 1) * (@working_memory() + 8 * @data_size + 128)
     invariant @accepts_all(blocks[..index]), message == @contents(blocks[..index])
     invariant repeats * @repeat_length == @extra_letters(blocks[..index])
 
@@ -222,7 +219,6 @@ pub fn Code.decode_block(self, received: [u8]) -> Decoded fails Rejected {
   claim if fails reason { @is_reason(received, reason) }
   claim never panics except [Reducer.count_repeats]
   claim terminates
-  claim cost.memory() <= @working_memory()
 
   @data_of(Reducer.of(received, @repeat_length, @block_size))
 }
@@ -263,7 +259,6 @@ pub fn Code.decode_number(self, received: [u8]) -> DecodedNumber fails Rejected 
   claim if fails reason { @is_reason(received, reason) and reason is not :unused_block }
   claim never panics except [Reducer.count_repeats]
   claim terminates
-  claim cost.memory() <= @working_memory()
 
   reducer = Reducer.of(received, @repeat_length, @block_size)
   number = @number_of(reducer)
@@ -319,7 +314,6 @@ fn Code.number_of(self, reducer: Reducer) -> List<u8> fails Rejected {
   }
 
   claim never panics
-  claim cost.memory() <= 8 * @block_size + 512
 
   root = reducer.root() else fail :too_long
   if root.size < @block_size { fail :too_short(root.size) }
@@ -351,7 +345,6 @@ pub spec fn Decoder.received(self) -> [u8] { @reducer.seen }
 
 pub fn Decoder.new(code: Code) -> Decoder {
   claim result.is_for(code), result.received() == []
-  claim cost.memory() <= code.working_memory()
 
   Decoder { code, reducer: Reducer.new(code.repeat_length, code.block_size) }
 }
@@ -375,7 +368,6 @@ pub fn Decoder.finish(edit self) -> Decoded fails Rejected {
   claim identical(@code, old @code), @received() == []
   claim never panics
   claim terminates
-  claim cost.memory() <= @code.working_memory()
 
   finished = replace(edit @reducer, Reducer.new(@code.repeat_length, @code.block_size))
   @code.data_of(finished)

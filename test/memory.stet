@@ -1,5 +1,4 @@
-// Measures the built decoder's peak memory on a block with 30 million repeats. The claims on
-// `cost.memory()` are about a model, and this is about the real thing.
+// Measures the peak memory of each way of decoding, on a block with 30 million repeats.
 
 import stutter { Code, Decoded, Decoder }
 import unix { Process }
