@@ -345,6 +345,8 @@ pub spec fn Decoder.received(self) -> [u8] { @reducer.seen }
 
 pub fn Decoder.new(code: Code) -> Decoder {
   claim result.is_for(code), result.received() == []
+  claim never panics
+  claim terminates
 
   Decoder { code, reducer: Reducer.new(code.repeat_length, code.block_size) }
 }
