@@ -88,8 +88,8 @@ Where the proofs stop:
   the claims of Stet's own `std` and `big`.
 - They're about calls that don't run out of memory, as a very large block size will. Nor do they
   cover the stack that `big` needs to multiply, in `Code.new`.
-- A count of repeats is checked at run time, and panics at 2^63. Other checks stay in the built code,
-  and `stet add` counts them, but the proofs show that none of those can fail.
+- A count of repeats is checked at run time, and panics at 2^63. Other checks stay in the built
+  code, and `stet add` counts them, but the proofs show that none of those can fail.
 - Nothing is proved about speed, about damage other than repeats, beyond what's said above, or about
   a repeat that spans two blocks.
 
