@@ -20,6 +20,10 @@ test "a code's settings are checked" {
   expect Code.new("ACGT", length, 10) fails BadCode.bad_repeat_length(length)
 }
 
+test "a code that would take over 100 GB is refused" {
+  expect Code.new("ACGT", 3, each(1_000_000, 1 << 22)) fails _
+}
+
 test "the blocks are exactly the strings with no doubled stretch" {
   (alphabet, longest) = each(("01", 9), ("zyx", 6), ("ACGT", 5))
   for size in 1..=longest {
