@@ -1,7 +1,7 @@
 // Measures the peak memory of each way of decoding, on a block with 30 million repeats.
 
 import stutter { Code, Decoded, Decoder }
-import unix { Process }
+import ./peak { peak_memory }
 
 const repeats_at_each_place = 2_000_000
 
@@ -56,9 +56,4 @@ fn check<E>(name: Str, is_right: fn() -> Bool fails E) fails E {
   if not is_right() { panic("{name} gave the wrong answer") }
   growth = peak_memory() - before
   if growth > allowance { panic("{name} took {growth} more bytes") }
-}
-
-fn peak_memory() -> Int {
-  :ok(_, _, peak) = Process.resource_usage() else panic("the system won't say")
-  peak
 }
