@@ -33,7 +33,7 @@ fn main() {
 
 | Call | What it does |
 |-|-|
-| `Code.new(alphabet, repeat_length, block_size)` | Makes a code. The alphabet is 2 to 256 different bytes. |
+| `Code.new(alphabet, repeat_length, block_size)` | Makes a code. The alphabet is 2 to 256 different bytes. An optional `max_memory` is described below. |
 | `encode(message)`, `decode(blocks)` | Stores any number of bytes. You keep the blocks apart and in order. |
 | `encode_block(data)`, `decode_block(received)` | Stores exactly `data_size` bytes in one block, so you can add your own index or checksum. |
 | `encode_number(n)`, `decode_number(received)` | Numbers every string that has no doubled stretch, from 0 to `block_count()` - 1, with a `big.Nat`. |
@@ -59,7 +59,10 @@ with a repeat length of 3.
 | 10,000 | 10 | 14 | 13 MB |
 
 The table grows with the square of the block size, as does the time for a block, and making it
-briefly takes over twice its size. So memory runs out long before the largest block size, 2^22.
+briefly takes up to three times its size. So `Code.new` fails with `:too_large` if it may need more
+than `max_memory` bytes. That's 1 GiB unless you pass another, which allows blocks of 53,000 letters
+of DNA, or 26,000 of any alphabet. No block size can be over 2^22.
+
 Repeats cost no memory, and five billion in a row are removed in about half a second.
 
 ## What's proved, and what's tested
@@ -77,7 +80,9 @@ the first six as laws, and the rest are claims in stutter.stet.
   or number, with that many repeats made in it.
 - The reason for a rejection is true of the block, and `decode` names the first bad one. It only
   reports a missing end marker if the blocks hold no message.
-- Encoding and `Code.new` refuse only what doesn't fit, and `data_size` is the most bytes that do.
+- Encoding refuses only what doesn't fit, and `data_size` is the most bytes that do.
+- `Code.new` refuses just bad settings, and those for which its estimate is over `max_memory`. Up
+  to a block size of 25,000, that estimate is at most 1 GiB.
 - **Removing repeats takes no memory.** `Decoder.push` never allocates, and nor does the step that
   removes them in the other calls. It works in a buffer whose size the code's settings fix.
 - **Every call that makes a code, encodes or decodes comes to an end, and no input makes it panic,**
@@ -86,8 +91,8 @@ the first six as laws, and the rest are claims in stutter.stet.
 Where the proofs stop:
 - They take the definitions of a repeat and of a doubled stretch in roots.stet as right, and rely on
   the claims of Stet's own `std` and `big`.
-- They're about calls that don't run out of memory, as a very large block size will. Nor do they
-  cover the stack that `big` needs to multiply, in `Code.new`.
+- They're about calls that don't run out of memory. Nor do they cover the stack that `big` needs to
+  multiply, in `Code.new`.
 - A count of repeats is checked at run time, and panics at 2^63. Other checks stay in the built
   code, and `stet add` counts them, but the proofs show that none of those can fail.
 - Nothing is proved about speed, about damage other than repeats, beyond what's said above, or about
@@ -96,6 +101,8 @@ Where the proofs stop:
 Only tested:
 - That the rest of `decode`, `decode_block`, `decode_number` and `finish` takes no memory for
   repeats either. test/memory.stet measures the peak of each on 30 million repeats.
+- That `Code.new` stays within `max_memory`. test/setup.stet measures the largest codes that two
+  limits allow, for four alphabets.
 - That blocks stored earlier stay readable. The proofs would allow another numbering, so
   stored.tests holds the exact blocks of several messages.
 - Which failure `Code.new` and the encoders give, and the text of each failure.

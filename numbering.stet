@@ -57,6 +57,20 @@ pub type Numbering {
   claim tile_bytes * (@columns.size - 1) < @shape.size
   claim every at, place in @places { place.describes(@shape.weight(at), @shape.weight(at - 1)) }
 
+// Returns how many bytes to allow for `Numbering.new`. There's a weight for each place, and on
+// average one has half the bits of a whole string. They're held as Nats and again in columns, which
+// have room to grow.
+pub fn memory_to_make(radix: Radix, size: Size) -> Size {
+  require size <= max_size
+
+  // The estimate isn't so cautious that it shuts out ordinary codes.
+  claim if size <= 25_000 { result <= 1 << 30 }
+
+  digit_bits = u8(radix - 1).bit_width()
+  table = size * size * digit_bits / 16
+  3 * table + 256 * size  // Each place also has its Place, and the headers of its lists.
+}
+
 pub fn Numbering.new(radix: Radix, repeat_length: Size, size: Size) -> Numbering {
   require 1 <= repeat_length <= size <= max_size
 

@@ -18,7 +18,11 @@ import ./reducer { Reducer }
 import ./roots
 
 // Why a Code couldn't be made.
-pub type BadCode = bad_alphabet | bad_block_size(Int) | bad_repeat_length(Int)
+pub type BadCode =
+  | bad_alphabet
+  | bad_block_size(Int)
+  | bad_repeat_length(Int)
+  | too_large(needed: Size, max_memory: Size)  // Both are in bytes.
 
 BadCode is Shown {
   fn text(self) -> Text {
@@ -26,6 +30,8 @@ BadCode is Shown {
       :bad_alphabet => "an alphabet needs at least two letters, all different"
       :bad_block_size(size) => "the block size {size} isn't from 1 to {numbering.max_size}"
       :bad_repeat_length(length) => "the repeat length {length} isn't from 1 to the block size"
+      :too_large(needed, max_memory) =>
+        "making this code may take {needed} bytes, and max_memory is {max_memory}"
     }
   }
 }
@@ -92,12 +98,19 @@ pub type Code {
   claim pow256(@data_size) <= @numbering.shape.count() < pow256(@data_size + 1)
 
 // Each byte of `alphabet` is a letter, as in "ACGT". This builds a table of about
-// block_size² × log2(alphabet.size) / 16 bytes, so make a Code once and keep it.
-pub fn Code.new(alphabet: [u8], repeat_length: Int, block_size: Int) -> Code fails BadCode {
+// block_size² × log2(alphabet.size) / 16 bytes, so make a Code once and keep it. Making it takes
+// up to three times that, and it fails at once if that may be over `max_memory` bytes.
+pub fn Code.new(
+  alphabet: [u8],
+  repeat_length: Int,
+  block_size: Int,
+  max_memory: Size = 1 << 30,
+) -> Code fails BadCode {
   claim succeeds
     == (2 <= alphabet.size <= 256
       and alphabet.all_distinct(letter => letter)
-      and 1 <= repeat_length <= block_size <= 1 << 22)
+      and 1 <= repeat_length <= block_size <= 1 << 22
+      and numbering.memory_to_make(alphabet.size, block_size) <= max_memory)
   claim if succeeds {
     result.letters() == alphabet
       and result.repeat_length == repeat_length
@@ -110,6 +123,10 @@ pub fn Code.new(alphabet: [u8], repeat_length: Int, block_size: Int) -> Code fai
   letters = Alphabet.of(alphabet) else fail :bad_alphabet
   if not (1 <= block_size <= numbering.max_size) { fail :bad_block_size(block_size) }
   if not (1 <= repeat_length <= block_size) { fail :bad_repeat_length(repeat_length) }
+
+  // Running out of memory would end the caller's whole program.
+  needed = numbering.memory_to_make(letters.radix, block_size)
+  if needed > max_memory { fail :too_large(needed, max_memory) }
 
   numbered = Numbering.new(letters.radix, repeat_length, block_size)
   data_size = (numbered.count.bit_length() - 1) / 8

@@ -21,7 +21,12 @@ test "a code's settings are checked" {
 }
 
 test "a code that would take over 100 GB is refused" {
-  expect Code.new("ACGT", 3, each(1_000_000, 1 << 22)) fails _
+  expect Code.new("ACGT", 3, each(1_000_000, 1 << 22)) fails :too_large(_, 0x4000_0000)
+}
+
+test "a code is made if it's given the memory that it asks for" {
+  expect Code.new("ACGT", 3, 1000, max_memory: 630_999) fails :too_large(631_000, 630_999)
+  expect Code.new("ACGT", 3, 1000, max_memory: 631_000).block_size == 1000
 }
 
 test "the blocks are exactly the strings with no doubled stretch" {
