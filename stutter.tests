@@ -3,6 +3,11 @@ import ./plain
 
 fn nat(number: Size) -> Nat { Nat.from_u64(u64(number)) }
 
+fn failure_text<T, E: Shown>(call: fn() -> T fails E) -> Text {
+  _ = call() catch failure { return "{failure}" }
+  panic("it didn't fail")
+}
+
 test "the numbering, worked by hand" {
   code = Code.new("ab", 2, 4)
   blocks = "aabb aaba aaab abba abbb abaa baab baaa babb bbaa bbab bbba".words().list()
@@ -187,6 +192,13 @@ test "a message has to end with its marker" {
   zeros = code.encode_block([0, 0, 0, 0])
   expect code.decode([zeros]) fails :no_end_marker
   expect code.decode(blocks + [zeros]) fails :no_end_marker
+}
+
+test "the last block isn't called missing when it's only out of place" {
+  code = Code.new("ACGT", 3, 20)
+  var blocks = code.encode("a few blocks long")
+  blocks.swap(0, blocks.size - 1)
+  expect failure_text(() => code.decode(blocks)) == "these blocks don't finish with a message's end"
 }
 
 test "a code that holds no byte can't encode a message" {
