@@ -213,3 +213,40 @@ test "failures explain themselves" {
   message = BadMessage.bad_block(2, :too_short(1))
   expect "{message}" == "block 2 was rejected: it reduces to 1 letter, which is too few"
 }
+
+test "each refusal says what was wrong with the call" {
+  expect failure_text(() => Code.new(each("A", "ACGA"), 3, 10))
+    == "an alphabet needs at least two letters, all different"
+  expect failure_text(() => Code.new("ACGT", 11, 10))
+    == "the repeat length 11 isn't from 1 to the block size"
+  expect failure_text(() => Code.new("ACGT", 3, 1000, max_memory: 5))
+    == "making this code may take 631000 bytes, and max_memory is 5"
+
+  tiny = Code.new("ACGT", 3, 3)
+  expect failure_text(() => tiny.encode_number(nat(64)))
+    == "the number isn't less than the count of blocks"
+  expect failure_text(() => tiny.encode("a")) == "this code's blocks are too small to hold a byte"
+}
+
+test "each rejection says what was wrong with the block" {
+  (received, text) = each(
+    ("ACAC", "it reduces to 2 letters, which is too few"),
+    ("ACGTAC", "it reduces to too many letters"),
+    ("ACGTN", "it has the byte 78, which isn't in the alphabet"),
+    ("TTTGG", "it reduces to a block that no data is encoded as"),
+  )
+  expect failure_text(() => Code.new("ACGT", 2, 5).decode_block(received)) == text
+}
+
+test "blocks that don't end a message are told so, whether any are missing, extra or out of order" {
+  code = Code.new("ACGT", 3, 20)
+  blocks = code.encode("3 blocks!")
+  for size in 0..=4 {
+    for order in plain.all_strings([0, 1, 2], size) {
+      if order.last() == 2 { continue }
+      given = order.map(index => blocks[index])
+      expect failure_text(() => code.decode(given))
+        == "these blocks don't finish with a message's end"
+    }
+  }
+}
