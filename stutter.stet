@@ -76,7 +76,7 @@ BadMessage is Shown {
   fn text(self) -> Text {
     match self {
       :bad_block(index, reason) => "block {index} was rejected: {reason}"
-      :no_end_marker => "the block that ends the message is missing"
+      :no_end_marker => "these blocks don't finish with a message's end"
     }
   }
 }
