@@ -1,5 +1,7 @@
-// Tries sizes that are too slow for the ordinary tests: long blocks, and over 2^32 repeats.
+// Tries sizes that are too slow for the ordinary tests: long blocks, over 2^32 repeats, and many
+// threads.
 
+import parallel
 import random
 import stutter { Code, Decoder }
 
@@ -14,6 +16,13 @@ fn main() {
   }
 
   check_recovery(Code.new("ACGT", 1, 25), "bytes", 430_000)
+
+  // Each thread's Decoder has a copy of the Code, and they all share its table.
+  shared_code = Code.new("ACGT", 3, 150)
+  parallel.each_index(20_000, seed => {
+    var rng = random.new(u64(seed))
+    check_recovery(shared_code, rng.bytes(shared_code.data_size), 1)
+  })
 }
 
 // Repeats the stretch in the middle of the block, in batches of 10,000.
