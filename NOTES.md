@@ -2,8 +2,17 @@
 
 ## Open questions about the spec
 - It doesn't say how blocks are told apart. Here each block is its own strand, and the caller hands
-  them back separately and in order. A repeat that spans two blocks isn't covered.
-- It doesn't name an alphabet or a block length, so the caller chooses both.
+  them back separately and in order. A repeat that spans two blocks isn't covered: it's usually
+  rejected, but can give wrong data.
+- Should a message notice damage other than repeats? Here it has no checksum, and its blocks have no
+  index. So a lost or swapped block before the last, or most changed letters, give wrong data with
+  no failure. So does a lost last block, for about 1 random message in 255. A length and a checksum
+  would catch those, but would take room, and need a second format beside the stored one.
+- Should a whole message be decodable in pieces? Here a `Decoder` gives one block's data, so whoever
+  streams a message has to strip its padding. The alternative is a second way to finish a block.
+- It doesn't name an alphabet or a block length, so the caller chooses both. Nor does it limit the
+  memory for making a code. Here that's 1 GiB unless the caller says otherwise. With no limit, too
+  large a block size would end the caller's program.
 
 ## Rules that must always hold
 1. However often stretches of the chosen length are repeated in a block, even inside earlier

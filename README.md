@@ -42,8 +42,13 @@ fn main() {
 A block is rejected, with the reason, if it reduces to the wrong length, has a byte outside the
 alphabet, or reduces to a block that no data is encoded as. **Only repeats of the chosen length are
 corrected, and there's no checksum.** Other damage that leaves the reduced length right, such as a
-changed letter, can decode to wrong data. Blocks may have long runs of one letter, up to
-2 × `repeat_length` - 1, and nothing balances their G and C.
+changed letter, usually decodes to wrong data. **So does a message whose blocks are out of order, or
+that has lost or gained one,** unless that leaves it without its end. A lost last block is noticed
+most of the time, but not always. If strands can be lost or mixed up, use `encode_block`, and put an
+index and a checksum in each.
+
+Blocks may have long runs of one letter, up to 2 × `repeat_length` - 1, and nothing balances their
+G and C.
 
 demo/main.stet shows strands before and after they're damaged. Build it with
 `stet build demo/main.stet -o tmp/demo`, and run `tmp/demo`.
@@ -108,7 +113,8 @@ Only tested:
 - Which failure `Code.new` and the encoders give, and the text of each failure.
 
 The tests also compare the code with the slow versions in plain.tests, on every short string and on
-random long ones. test/large.stet tries blocks of 10,000 letters, and over four billion repeats.
+random long ones. test/large.stet tries blocks of 10,000 letters, over four billion repeats, and one
+code on many threads.
 
 To read the proofs, start with proved.stet, and meaning.stet for the terms in stutter.stet's claims.
 The reducer is tied to roots.stet by runs.stet, and the numbering to counting.stet by bytewise.stet
