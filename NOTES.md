@@ -1,18 +1,12 @@
 # Notes
 
 ## Open questions about the spec
-- It doesn't say how blocks are told apart. Here each block is its own strand, and the caller hands
-  them back separately and in order. A repeat that spans two blocks isn't covered: it's usually
-  rejected, but can give wrong data.
-- Should a message notice damage other than repeats? Here it has no checksum, and its blocks have no
-  index. So a lost or swapped block before the last, or most changed letters, give wrong data with
-  no failure. So does a lost last block, for about 1 random message in 255. A length and a checksum
-  would catch those, but would take room, and need a second format beside the stored one.
-- Should a whole message be decodable in pieces? Here a `Decoder` gives one block's data, so whoever
-  streams a message has to strip its padding. The alternative is a second way to finish a block.
-- It doesn't name an alphabet or a block length, so the caller chooses both. Nor does it limit the
-  memory for making a code. Here that's 1 GiB unless the caller says otherwise. With no limit, too
-  large a block size would end the caller's program.
+- With more than N places read, which strands is the message recovered from? Here it's the N lowest
+  places, so the order of reads never matters. If a pool number was used twice, and the other
+  message's strands were only read at higher places, the message is still given, and those places
+  aren't listed as missing. The alternative is to check every strand, and answer "mixed".
+- Is a message that's stored again with another count of spares the same pool? Here it isn't. The
+  count is stored with the message, so the two can be reported as mixed.
 
 ## Rules that must always hold
 1. However often stretches of the chosen length are repeated in a block, even inside earlier
@@ -22,6 +16,12 @@
 4. Every string without a doubled stretch has a number of its own, and no number is skipped.
 5. A block that reduces to the wrong length is rejected. I'm never given a guess.
 6. Decoding takes no more memory for a billion repeats than for none.
+7. Any N different strands of a pool give my message back exactly, whichever they are and whatever
+   repeats they have. The order of the reads, extra copies, and foreign or unreadable reads make no
+   difference to that.
+8. I never get a message that wasn't stored under that pool number, unless a damaged read passes its
+   check (once in 2^32) or a wrong message passes the check of the whole (once in 2^64).
+9. Reading a pool takes no more memory for more copies, more bad reads or more repeats.
 
 ## Other rules that a user would notice
 - Stored blocks depend on the numbering, so it must not change. Blocks are in dictionary order of
@@ -33,3 +33,15 @@
 - A code with fewer than 256 blocks can number them, but can't encode a message.
 - Letters are bytes, so `a` isn't `A`, and a line ending isn't skipped.
 - A wrong length is reported ahead of an unknown letter. Blocks are counted from 0 in failures.
+- Each block is its own strand. A repeat that spans two isn't covered: in a plain message it's
+  usually rejected, but can give wrong data.
+- A plain message has no checksum, and can't be decoded in pieces. Pools are for that.
+- Stored pools depend on their layout, so it must not change.
+- A pool is refused for the first of these that applies: its code's blocks hold under 16 bytes, its
+  number isn't from 0 to 65,535, its spares are negative, it would have over 65,535 strands. A
+  reader is refused for the first two.
+- Once good reads have disagreed, a reader always answers "mixed", but it goes on counting.
+- A read that's given in pieces counts for nothing until it's finished. Whole reads and questions in
+  the meantime don't disturb it.
+- A block with the right check but an impossible label, an N of 0 or a place of 65,535, is
+  unreadable.
