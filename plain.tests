@@ -78,3 +78,15 @@ pub fn Counts.number_of(self, digits: [u8]) -> Nat {
 
   number
 }
+
+// Multiplies in GF(2^16) a bit at a time, modulo x^16 + x^12 + x^3 + x + 1.
+pub fn field_product(a: u16, b: u16) -> u16 {
+  var product = 0
+  for bit in reverse 0..16 {
+    product <<= 1
+    if product >= 0x1_0000 { product ^= 0x1_100b }
+    if (b >> bit) & 1 == 1 { product ^= Int(a) }
+  }
+
+  u16(product)
+}
