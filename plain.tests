@@ -90,3 +90,34 @@ pub fn field_product(a: u16, b: u16) -> u16 {
 
   u16(product)
 }
+
+// Each element but 0 is its own 65,536th power, so its inverse is its 65,534th: 2 + 4 + … + 2^15.
+fn field_quotient(dividend: u16, divisor: u16) -> u16 {
+  var quotient = dividend, power = divisor
+  for _ in 0..15 {
+    power = field_product(power, power)
+    quotient = field_product(quotient, power)
+  }
+
+  quotient
+}
+
+// Returns the share at a place, from the places and shares that are known, by Lagrange's formula.
+pub fn share_at(place: u16, known: [(u16, List<u8>)]) -> List<u8> {
+  var share = List.filled(known[0].1.size, u8(0))
+  for (own, bytes) in known {
+    var above = u16(1), below = u16(1)
+    for (other, _) in known {
+      if other == own { continue }
+      above = field_product(above, place ^ other)
+      below = field_product(below, own ^ other)
+    }
+
+    weight = field_quotient(above, below)
+    for at in 0..share.size by 2 {
+      share.store_le16(at, share.load_le16(at) ^ field_product(weight, bytes.load_le16(at)))
+    }
+  }
+
+  share
+}

@@ -1,0 +1,80 @@
+// A Reed-Solomon code: works out all the shares of a pool from any N of them.
+//
+// A share is a row of 16-bit elements, each with its low byte first. Down each column, the shares
+// hold the values of one polynomial of degree below N, at their places. Any N values fix it.
+//
+// Call that polynomial P, and let the *locator* L be the product of (x - place) over the unknown
+// places. Then P × L is known everywhere, since it's 0 at those. And there its derivative is just
+// P × L', so dividing by L' gives P.
+
+import ./field { Exponent }
+import ./polynomial { Levels }
+
+pub data Share { place: u16, bytes: List<u8> }
+
+// Returns the shares of the first `count` places, end to end. N is how many are known, and those
+// have to have different places.
+pub fn first_shares(count: u16, known: [Share], share_size: Size) -> List<u8> {
+  require count >= 1, share_size % 2 == 0, every share in known { share.bytes.size == share_size }
+
+  var highest = count - 1
+  for share in known { highest = max(highest, share.place) }
+  levels = highest.bit_width()
+
+  var shares = List.filled(count * share_size, u8(0)), is_known = List.filled(1 << levels, false)
+  for share in known {
+    is_known[share.place] = true
+    if share.place < count { shares.chunk(share.place, share_size).copy_from(share.bytes) }
+  }
+
+  if not is_known[..count].has(false) { return shares }
+
+  // Going a column at a time keeps the memory small, however high the places are.
+  locator = locator_logs(is_known, levels)
+  var column = List.filled(1 << levels, u16(0))
+  for at in 0..share_size by 2 {
+    column.fill(0)
+    for share in known {
+      column[share.place] = field.scale(share.bytes.load_le16(at), locator[share.place])
+    }
+
+    polynomial.differentiate(edit column, levels)
+    for place in 0..count {
+      if is_known[place] { continue }
+      element = field.scale(column[place], field.negate(locator[place]))
+      shares.chunk(place, share_size).store_le16(at, element)
+    }
+  }
+
+  shares
+}
+
+// Returns the logarithm of L at each known place, and of L' at each unknown one.
+//
+// Either is the sum of log(place ^ other) over the other unknown places. That's a convolution,
+// which the Walsh-Hadamard transform turns into a product.
+fn locator_logs(is_known: [Bool], levels: Levels) -> List<Exponent> {
+  unknown = walsh_hadamard(is_known.map(known => if known { 0 } else { 1 }), levels)
+  logs = walsh_hadamard(List.filled_by(is_known.size, place => field.log(u16(place))), levels)
+
+  // Transforming twice multiplies by 2^levels. This undoes that, since 2^16 is 1 modulo the period.
+  rescale = 1 << (16 - levels)
+  products =
+    List.filled_by(is_known.size, i => Exponent(rescale * unknown[i] * logs[i] % field.period))
+  walsh_hadamard(products, levels)
+}
+
+fn walsh_hadamard(take exponents: List<Exponent>, levels: Levels) -> List<Exponent> {
+  var sums = exponents
+  for level in 0..levels {
+    for high in 0..sums.size {
+      bit = high & (1 << level)
+      if bit == 0 { continue }
+      (a, b) = (sums[high - bit], sums[high])
+      sums[high - bit] = field.add_exponents(a, b)
+      sums[high] = field.add_exponents(a, field.negate(b))
+    }
+  }
+
+  sums
+}
