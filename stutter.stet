@@ -6,12 +6,14 @@
 
 pub module
 
-part meaning, proofs/stutter
+part meaning, pool, proofs/stutter
 
 import big { Nat }
 import ./alphabet { Alphabet }
 import ./bytewise
 import ./counting
+import ./erasure { Share }
+import ./layout { Strand }
 import ./numbering { Numbering }
 import ./padding
 import ./reducer { Reducer }

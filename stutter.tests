@@ -1,12 +1,8 @@
 import random
+import ./helpers { failure_text }
 import ./plain
 
 fn nat(number: Size) -> Nat { Nat.from_u64(u64(number)) }
-
-fn failure_text<T, E: Shown>(call: fn() -> T fails E) -> Text {
-  _ = call() catch failure { return "{failure}" }
-  panic("it didn't fail")
-}
 
 test "the numbering, worked by hand" {
   code = Code.new("ab", 2, 4)

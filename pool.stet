@@ -1,0 +1,56 @@
+// Pools: a message as labeled strands, any N of which give it back. FORMAT.md has their layout.
+
+part of stutter
+
+// Why a pool can't be stored or read.
+pub type BadPool =
+  | blocks_too_small(data_size: Size)
+  | bad_pool_number(Int)
+  | negative_spares(Int)
+  | too_many_strands(needed: Int, spares: Int)  // `needed` is the N that it would have had.
+
+BadPool is Shown {
+  fn text(self) -> Text {
+    match self {
+      :blocks_too_small(data_size) =>
+        "a pool needs blocks that hold {layout.min_data_size} bytes, and these hold {data_size}"
+      :bad_pool_number(number) => "the pool number {number} isn't from 0 to {u16.max_value()}"
+      :negative_spares(spares) => "the count of spares {spares} is below 0"
+      :too_many_strands(needed, spares) =>
+        "a pool has at most {layout.max_strands} strands, and not {needed} plus {spares} spare"
+    }
+  }
+}
+
+// Stores a message as N + `spares` different blocks, so that a PoolReader can recover it from any N
+// of them. N depends only on the sizes of the message and of a block. `pool` is a number from 0 to
+// 65,535, which tells these strands from others that they're kept with.
+pub fn Code.encode_pool(self, message: [u8], pool: Int, spares: Int) -> List<List<u8>>
+    fails BadPool {
+  number = @pool_number(pool)
+  if spares < 0 { fail :negative_spares(spares) }
+  needed = layout.strands_needed(message.size, @data_size)
+  if spares > layout.max_strands - needed { fail :too_many_strands(needed, spares) }
+
+  count = u16(needed + spares)
+  size = layout.share_size(@data_size)
+  body = layout.wrap(number, count, message, needed * size)
+  known = List.filled_by(needed, at => Share { place: u16(at), bytes: body.chunk(at, size) })
+  shares = erasure.first_shares(count, known, size)
+  List.filled_by(count, at => {
+    strand = Strand {
+      pool: number,
+      needed: u16(needed),
+      place: u16(at),
+      share: shares.chunk(at, size),
+    }
+
+    @block_for(layout.pack(strand, @data_size))
+  })
+}
+
+// Fails unless this code can have a pool with this number.
+fn Code.pool_number(self, pool: Int) -> u16 fails BadPool {
+  if @data_size < layout.min_data_size { fail :blocks_too_small(@data_size) }
+  u16.of(pool) else fail :bad_pool_number(pool)
+}
