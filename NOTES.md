@@ -36,7 +36,7 @@
 - Each block is its own strand. A repeat that spans two isn't covered: in a plain message it's
   usually rejected, but can give wrong data.
 - A plain message has no checksum, and can't be decoded in pieces. Pools are for that.
-- Stored pools depend on their layout, so it must not change.
+- Stored pools depend on the layout in FORMAT.md, so it must not change.
 - A pool is refused for the first of these that applies: its code's blocks hold under 16 bytes, its
   number isn't from 0 to 65,535, its spares are negative, it would have over 65,535 strands. A
   reader is refused for the first two.

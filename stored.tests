@@ -1,5 +1,5 @@
 // Blocks that have been stored have to stay readable, so nothing here may ever be updated to suit
-// the code. These were worked out by a separate program, from the rules in NOTES.md.
+// the code. These were worked out by a separate program, from NOTES.md and FORMAT.md.
 
 import codec
 import sha256
@@ -56,4 +56,31 @@ test "long blocks never change" {
   blocks = code.encode(message)
   expect codec.hex(sha256.sha256(blocks.flatten())) == digest
   expect code.decode(blocks).data == message
+}
+
+// This is the example in FORMAT.md.
+const example_pool = """
+  CTCACGTCTTGCTTACGAGTCCGACACACAGGACCGGAAATGTAGGTGGGAGACTGAAAGACCAT
+  GAAACCTTACTTACTAGCGGTGCGAGAGTAACTAAAGAAACATAAATCGCTCGCCAATGGATGCC
+  AAGTTCTCCGAATCGGCGCCCAATGTGAGGCTCATTTGGAATTTAGTTATATTAGTGAACATATG
+  CCAGTCCCAAATAGTAACTCCCTTTGGATCACTCATAGAGAGGACCTAACCGAAGTGAATGACCC
+  ACCTTACCACACCAAAGGACTGCATGGTAAAATCTTCCAATAGGCTCGTACTGGGATATCGATTG
+  """
+
+test "a pool's strands never change" {
+  expect Code.new("ACGT", 3, 65).encode_pool("Hi!", 7, 2)
+    == example_pool.words().map(strand => copy strand.bytes)
+}
+
+test "larger pools never change, and nor do those of other codes" {
+  ((radix, repeat_length, block_size), (size, pool, spares), digest) = each(
+    ((4, 3, 150), (1000, 7, 5), "ef12f30cfef82cb72d561196885084e5"),
+    ((4, 3, 65), (1, 0, 65_533), "0feb5e960a0066c502a619e93b133380"),
+    ((2, 2, 200), (1000, 65_535, 40), "476431f7181383b9d234b6508e3f7e7f"),
+    ((3, 1, 300), (49, 258, 0), "3e4b5c0a8c6277422672c0e0448e8197"),
+    ((256, 2, 256), (1000, 4660, 300), "294ab1d0d823dea304aa1807f6e08c45"),
+  )
+  code = Code.new(List.filled_by(radix, i => u8(i)), repeat_length, block_size)
+  strands = code.encode_pool(List.filled_by(size, i => u8(i * i % 251)), pool, spares)
+  expect codec.hex(sha256.sha256(strands.flatten())[..16]) == digest
 }
