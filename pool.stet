@@ -54,3 +54,59 @@ fn Code.pool_number(self, pool: Int) -> u16 fails BadPool {
   if @data_size < layout.min_data_size { fail :blocks_too_small(@data_size) }
   u16.of(pool) else fail :bad_pool_number(pool)
 }
+
+pub type Recovered = gathering.Recovered
+pub type NoMessage = gathering.NoMessage
+
+pub data ReadCounts {
+  good: Int = 0,        // Strands of this pool number, with any repeats.
+  foreign: Int = 0,     // Such strands of other pool numbers.
+  unreadable: Int = 0,  // Anything else.
+  repeats: Int = 0,     // How many were removed from good reads, copies included.
+}
+
+// Recovers a pool's message from reads in any order. It keeps one share for each place that it has
+// seen, so copies, bad reads and repeats take no memory.
+pub type PoolReader {
+  pub readonly counts: ReadCounts = ReadCounts {},
+  decoder: Decoder,
+  gathered: Gathering,
+}
+
+pub fn PoolReader.new(code: Code, pool: Int) -> PoolReader fails BadPool {
+  gathered = Gathering.new(code.pool_number(pool), layout.share_size(code.data_size))
+  PoolReader { decoder: Decoder.new(code), gathered }
+}
+
+// Takes a whole read. This doesn't disturb one that's being given in pieces.
+pub fn PoolReader.add(edit self, received: [u8]) {
+  block: Decoded? = @decoder.code.decode_block(received) catch _ { none }
+  @take_block(block)
+}
+
+// Takes the next letters of a read that comes in pieces. It doesn't count until `finish` is called.
+pub fn PoolReader.push(edit self, letters: [u8]) { @decoder.push(letters) }
+
+// Ends the read that was pushed. The next push starts a new one.
+pub fn PoolReader.finish(edit self) {
+  block: Decoded? = @decoder.finish() catch _ { none }
+  @take_block(block)
+}
+
+// Returns the message, as far as the reads so far can tell. More can be given afterward.
+pub fn PoolReader.recover(self) -> Recovered fails NoMessage { @gathered.recover() }
+
+// The block is none if it was rejected.
+fn PoolReader.take_block(edit self, block: Decoded?) {
+  if block is some(decoded) and layout.unpack(decoded.data) is some(strand) {
+    if strand.pool == @gathered.pool {
+      @counts.good += 1
+      @counts.repeats += decoded.repeats
+      @gathered.add(strand)
+    } else {
+      @counts.foreign += 1
+    }
+  } else {
+    @counts.unreadable += 1
+  }
+}

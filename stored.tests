@@ -3,7 +3,7 @@
 
 import codec
 import sha256
-import ./stutter { Code, Decoded }
+import ./stutter { Code, Decoded, PoolReader, Recovered }
 
 fn expect_stored_as(code: Code, message: Str, stored: Str) {
   blocks = stored.words().map(block => copy block.bytes)
@@ -70,6 +70,12 @@ const example_pool = """
 test "a pool's strands never change" {
   expect Code.new("ACGT", 3, 65).encode_pool("Hi!", 7, 2)
     == example_pool.words().map(strand => copy strand.bytes)
+}
+
+test "a stored pool stays readable" {
+  var reader = PoolReader.new(Code.new("ACGT", 3, 65), 7)
+  for strand in example_pool.words().list()[2..] { reader.add(strand) }
+  expect reader.recover() == Recovered { message: copy "Hi!".bytes, missing: [0, 1] }
 }
 
 test "larger pools never change, and nor do those of other codes" {

@@ -13,6 +13,7 @@ import ./alphabet { Alphabet }
 import ./bytewise
 import ./counting
 import ./erasure { Share }
+import ./gathering { Gathering }
 import ./layout { Strand }
 import ./numbering { Numbering }
 import ./padding

@@ -1,0 +1,167 @@
+// Reading a pool. Unless a test says otherwise, it's 1,000 random bytes, as pool 7 with 5 spares.
+
+import random
+import ./helpers { failure_text }
+import ./plain
+import ./stutter { BadPool, Code, NoMessage, PoolReader, ReadCounts, Recovered }
+
+// That pool's N.
+const needed = 39
+
+fn dna() -> Code { Code.new("ACGT", 3, 150) }
+
+fn random_message(seed: Int) -> List<u8> {
+  var rng = random.new(seed)
+  rng.bytes(1000)
+}
+
+fn reader_of(reads: [List<u8>]) -> PoolReader {
+  var reader = PoolReader.new(dna(), 7)
+  for received in reads { reader.add(received) }
+  reader
+}
+
+test "a pool is read backward, with a copy of each strand that has repeats" {
+  var rng = random.new(0), reader = reader_of([])
+  message = random_message(1)
+  for strand in reverse dna().encode_pool(message, 7, 5) {
+    reader.add(strand)
+    reader.add(plain.stutter(strand, 3, 2, edit rng))
+  }
+
+  expect reader.recover() == Recovered { message, missing: [] }
+  expect reader.counts == ReadCounts { good: 2 * (needed + 5), repeats: 2 * (needed + 5) }
+}
+
+test "copies don't make up for a lost strand, but a spare does" {
+  message = random_message(1)
+  strands = dna().encode_pool(message, 7, 5)
+  var reader = reader_of(List.filled(100, strands[2]))
+  for place, strand in strands {
+    if not [0, 1, 9, needed - 1, needed, needed + 4].has(place) { reader.add(strand) }
+  }
+
+  expect reader.recover() fails :too_few(1)
+  reader.add(strands[needed + 4])
+  expect reader.recover() == Recovered { message, missing: [0, 1, 9, needed - 1, needed] }
+}
+
+test "damaged and foreign reads are counted, and make no other difference" {
+  message = random_message(1)
+  strands = dna().encode_pool(message, 7, 5)
+  var rng = random.new(0), reader = reader_of([[], strands[3][..149]])
+  reader.add(concat(["X", strands[3][1..]]))
+  for at, own in strands[3] {
+    for letter in "ACGT".bytes {
+      if letter != own {
+        reader.add(concat([strands[3][..at], [letter], strands[3][at + 1..]]))
+      }
+    }
+  }
+
+  for strand in dna().encode_pool(message, 8, 5) {
+    reader.add(plain.stutter(strand, 3, 1, edit rng))
+  }
+
+  expect reader.recover() fails :nothing_found
+  expect reader.counts == ReadCounts { foreign: needed + 5, unreadable: 453 }
+  for strand in strands[5..] { reader.add(strand) }
+  expect reader.recover() == Recovered { message, missing: [0, 1, 2, 3, 4] }
+}
+
+test "the blocks of a plain message are unreadable" {
+  blocks = dna().encode(random_message(1))
+  expect reader_of(blocks).counts == ReadCounts { unreadable: blocks.size }
+}
+
+test "two messages with one pool number are mixed" {
+  ours = dna().encode_pool(random_message(1), 7, 5)
+  other = dna().encode_pool(random_message(2), 7, 5)
+  expect reader_of(ours[..20] + other[20..needed]).recover() fails :mixed
+  expect reader_of(ours + [other[10]]).recover() fails :mixed
+  expect reader_of([other[10]] + ours).recover() fails :mixed
+}
+
+test "a disagreement comes ahead of too few, and the counting goes on" {
+  ours = dna().encode_pool(random_message(1), 7, 5)
+  same_place = dna().encode_pool(random_message(2), 7, 5)[1]
+  other_size = dna().encode_pool("", 7, 5)[2]
+  var reader = reader_of([ours[1], each(same_place, other_size)])
+  expect reader.recover() fails :mixed
+  for strand in ours { reader.add(strand) }
+  expect reader.recover() fails :mixed
+  expect reader.counts == ReadCounts { good: needed + 7 }
+}
+
+test "the message comes from the lowest places, whatever order they were read in" {
+  message = random_message(1)
+  ours = dna().encode_pool(message, 7, 5)
+  other = dna().encode_pool(random_message(2), 7, 5)
+  is_reversed = each(false, true)
+  above = ours[1..=needed] + [other[needed + 4]]
+  expect reader_of(if is_reversed { above.reversed() } else { above }).recover()
+    == Recovered { message, missing: [0, needed + 1, needed + 2, needed + 3] }
+  below = [other[0]] + ours[1..]
+  expect reader_of(if is_reversed { below.reversed() } else { below }).recover() fails :mixed
+}
+
+test "any one strand gives the empty message" {
+  (place, missing) = each((0, [1, 2]), (1, [0, 2]), (2, [0, 1]))
+  var reader = PoolReader.new(dna(), 0)
+  reader.add(dna().encode_pool("", 0, 2)[place])
+  expect reader.recover() == Recovered { message: [], missing: missing.list() }
+}
+
+test "a read in pieces may have a million repeats" {
+  strand = dna().encode_pool("", 0, 2)[1]
+  var reader = PoolReader.new(dna(), 0)
+  for piece in strand.chunks(7) { reader.push(piece) }
+  for _ in 0..1_000_000 { reader.push(strand[147..]) }
+  reader.finish()
+  expect reader.counts == ReadCounts { good: 1, repeats: 1_000_000 }
+  expect reader.recover() == Recovered { message: [], missing: [0, 2] }
+}
+
+test "a read in pieces waits for its end, and a bad one doesn't spoil the next" {
+  strands = dna().encode_pool("", 7, 2)
+  var reader = reader_of([])
+  reader.finish()
+  reader.push("ACGT".repeat(100))
+  reader.finish()
+  reader.push(strands[0][..70])
+  reader.add(strands[1])
+  reader.push(strands[0][70..])
+  expect reader.recover().missing == [0, 2]
+  reader.finish()
+  expect reader.recover().missing == [2]
+  expect reader.counts == ReadCounts { good: 2, unreadable: 2 }
+}
+
+test "the last of 65,535 strands gives the empty message" {
+  strands = dna().encode_pool("", 7, 65_534)
+  expect strands.size == 65_535
+  expect reader_of(strands[65_534..]).recover()
+    == Recovered { message: [], missing: List.filled_by(65_534, place => place) }
+}
+
+test "a pool can have the smallest blocks, or another alphabet" {
+  code = each(Code.new("ACGT", 3, 65), Code.new("01", 2, 200))
+  message = random_message(1)
+  var reader = PoolReader.new(code, 7)
+  for strand in code.encode_pool(message, 7, 5)[5..] { reader.add(strand) }
+  expect reader.recover() == Recovered { message, missing: [0, 1, 2, 3, 4] }
+}
+
+test "a reader's settings are checked" {
+  pool = each(-1, 65_536)
+  expect PoolReader.new(dna(), pool) fails BadPool.bad_pool_number(pool)
+  expect PoolReader.new(Code.new("ACGT", 3, 64), 7) fails :blocks_too_small(15)
+}
+
+test "each answer without a message explains itself" {
+  strands = dna().encode_pool(random_message(1), 7, 5)
+  expect failure_text(() => reader_of([]).recover()) == "no strand of this pool was found"
+  expect failure_text(() => reader_of(strands[6..]).recover()) == "the message needs 1 more strand"
+  expect "{NoMessage.too_few(2)}" == "the message needs 2 more strands"
+  expect "{NoMessage.mixed}" == "the strands with this pool number aren't all of one message"
+}
