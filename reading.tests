@@ -165,3 +165,91 @@ test "each answer without a message explains itself" {
   expect "{NoMessage.too_few(2)}" == "the message needs 2 more strands"
   expect "{NoMessage.mixed}" == "the strands with this pool number aren't all of one message"
 }
+
+test "any N strands give the message, with any code, repeats and company" (
+  message: List<u8>,
+  pool: u16,
+  seed: u64,
+) {
+  var rng = random.new(seed), bytes = List.filled_by(256, i => u8(i))
+  rng.shuffle(edit bytes)
+  radix = [2, 4, 256, rng.between(3, 255)][rng.below(4)]
+  length = rng.between(if radix == 2 { 2 } else { 1 }, 9)
+  code = Code.new(bytes[..radix], length, rng.between(if radix > 100 { 20 } else { 190 }, 250))
+  spares = rng.below(40)
+  strands = code.encode_pool(message, pool, spares)
+  var places = List.filled_by(strands.size, place => place)
+  rng.shuffle(edit places)
+
+  var reads = List<List<u8>>(), counts = ReadCounts {}
+  for place in places[spares..] {
+    for _ in 0..rng.between(1, 3) {
+      times = rng.below(5)
+      reads.push(plain.stutter(strands[place], length, times, edit rng))
+      counts.good += 1
+      counts.repeats += times
+    }
+  }
+
+  for strand in code.encode_pool(message, pool ^ u16(1 << rng.below(16)), 2) {
+    reads.push(plain.stutter(strand, length, rng.below(3), edit rng))
+    reads.push(rng.bytes(rng.below(300)))
+    reads.push(code.encode_block(rng.bytes(code.data_size)))
+    counts.foreign += 1
+    counts.unreadable += 2
+  }
+
+  rng.shuffle(edit reads)
+  var reader = PoolReader.new(code, pool)
+  for received in reads {
+    if rng.chance(0.5) {
+      reader.add(received)
+    } else {
+      for piece in received.chunks(rng.between(1, 100)) { reader.push(piece) }
+      reader.finish()
+    }
+  }
+
+  expect reader.recover() == Recovered { message, missing: places[..spares].sorted() }
+  expect reader.counts == counts
+}
+
+// Two of the messages have an N of 3, and differ at every place. The third has an N of 2.
+const rivals: List<Text> = ["abcdef", "ghijkl", "m"]
+
+data Origin { rival: Size, place: Int }
+
+// The ticket's list of answers, worked out from where each read came from.
+fn plain_answer(origins: [Origin]) -> Recovered fails NoMessage {
+  first = origins.first() else fail :nothing_found
+  for a in origins {
+    for b in origins {
+      if (a.rival == 2) != (b.rival == 2) or (a.place == b.place and a != b) { fail :mixed }
+    }
+  }
+
+  wanted = if first.rival == 2 { 2 } else { 3 }
+  different = Set.of(origins).keys().sorted_by(origin => origin.place)
+  if different.size < wanted { fail :too_few(wanted - different.size) }
+  rival = different[0].rival
+  if different[..wanted].any(origin => origin.rival != rival) { fail :mixed }
+  missing = [0, 1, 2, 3, 4].filter(place => not origins.any(origin => origin.place == place))
+  Recovered { message: copy rivals[rival].bytes, missing }
+}
+
+test "every four reads of three messages with one pool number get the plain answer" {
+  code = Code.new("ACGT", 3, 65)
+  pools = rivals.map(message => code.encode_pool(message, 7, if message.size == 1 { 3 } else { 2 }))
+  choices = List.filled_by(15, i => u8(i))
+  for order in plain.all_strings(choices, each(1..=4)) {
+    origins = order.map(choice => Origin { rival: choice / 5, place: choice % 5 })
+    var reader = PoolReader.new(code, 7)
+    for origin in origins { reader.add(pools[origin.rival][origin.place]) }
+    wanted = plain_answer(origins) catch reason {
+      expect reader.recover() fails reason
+      continue
+    }
+
+    expect reader.recover() == wanted
+  }
+}
