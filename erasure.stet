@@ -16,6 +16,11 @@ pub data Share { place: u16, bytes: List<u8> }
 // have to have different places.
 pub fn first_shares(count: u16, known: [Share], share_size: Size) -> List<u8> {
   require count >= 1, share_size % 2 == 0, every share in known { share.bytes.size == share_size }
+  require share_size <= 1 << 30  // No block is nearly this large.
+
+  claim result.size == count * share_size
+  claim never panics
+  claim terminates
 
   var highest = count - 1
   for share in known { highest = max(highest, share.place) }
@@ -32,17 +37,17 @@ pub fn first_shares(count: u16, known: [Share], share_size: Size) -> List<u8> {
   // Going a column at a time keeps the memory small, however high the places are.
   locator = locator_logs(is_known, levels)
   var column = List.filled(1 << levels, u16(0))
-  for at in 0..share_size by 2 {
+  for index in 0..share_size / 2 {
     column.fill(0)
     for share in known {
-      column[share.place] = field.scale(share.bytes.load_le16(at), locator[share.place])
+      column[share.place] = field.scale(share.bytes.load_le16(2 * index), locator[share.place])
     }
 
     polynomial.differentiate(edit column, levels)
     for place in 0..count {
       if is_known[place] { continue }
       element = field.scale(column[place], field.negate(locator[place]))
-      shares.chunk(place, share_size).store_le16(at, element)
+      shares.chunk(place, share_size).store_le16(2 * index, element)
     }
   }
 
@@ -54,6 +59,11 @@ pub fn first_shares(count: u16, known: [Share], share_size: Size) -> List<u8> {
 // Either is the sum of log(place ^ other) over the other unknown places. That's a convolution,
 // which the Walsh-Hadamard transform turns into a product.
 fn locator_logs(is_known: [Bool], levels: Levels) -> List<Exponent> {
+  require is_known.size == 1 << levels
+
+  claim result.size == is_known.size
+  claim never panics
+
   unknown = walsh_hadamard(is_known.map(known => if known { 0 } else { 1 }), levels)
   logs = walsh_hadamard(List.filled_by(is_known.size, place => field.log(u16(place))), levels)
 
@@ -65,6 +75,9 @@ fn locator_logs(is_known: [Bool], levels: Levels) -> List<Exponent> {
 }
 
 fn walsh_hadamard(take exponents: List<Exponent>, levels: Levels) -> List<Exponent> {
+  claim result.size == exponents.size
+  claim never panics
+
   var sums = exponents
   for level in 0..levels {
     for high in 0..sums.size {

@@ -49,6 +49,9 @@ fn Steps.new() -> Steps {
 pub fn differentiate(edit values: [u16], levels: Levels) {
   require values.size == 1 << levels
 
+  claim never panics
+  claim terminates
+
   to_coefficients(edit values, levels)
 
   // By the product rule, a coefficient goes to each product that has one of its steps left out.
@@ -66,6 +69,10 @@ pub fn differentiate(edit values: [u16], levels: Levels) {
 }
 
 fn to_coefficients(edit values: [u16], levels: Levels) {
+  require values.size == 1 << levels
+
+  claim never panics
+
   for level in 0..levels {
     for_each_pair(edit values, level, (low, high, twiddle) => {
       (low ^ field.multiply(low ^ high, twiddle), low ^ high)
@@ -74,6 +81,10 @@ fn to_coefficients(edit values: [u16], levels: Levels) {
 }
 
 fn to_values(edit coefficients: [u16], levels: Levels) {
+  require coefficients.size == 1 << levels
+
+  claim never panics
+
   for level in reverse 0..levels {
     for_each_pair(edit coefficients, level, (low, high, twiddle) => {
       first = low ^ field.multiply(high, twiddle)
@@ -84,6 +95,8 @@ fn to_values(edit coefficients: [u16], levels: Levels) {
 
 // Replaces each two items whose indexes differ only in this level's bit.
 inline fn for_each_pair(edit items: [u16], level: Int, mix: fn(u16, u16, u16) -> (u16, u16)) {
+  require 0 <= level < 16, items.size <= 1 << 16, items.size % (2 << level) == 0
+
   half = 1 << level
   for start in 0..items.size by 2 * half {
     twiddle = steps.twiddles[start + half]
