@@ -73,3 +73,18 @@ pub spec fn Code.has_message(self, blocks: [List<u8>], message: [u8]) -> Bool {
 pub spec fn Code.extra_letters(self, blocks: [List<u8>]) -> Int {
   blocks.sum(received => received.size - @block_size)
 }
+
+// The strand of a pool that's left once the repeats are removed, if there's one.
+internal spec fn Code.strand_in(self, received: [u8]) -> Strand? {
+  if not @accepts(received) { return none }
+  layout.strand_in(bytewise.low_bytes(@number(@root(received)), @data_size))
+}
+
+// Whether this is a block for a strand with this pool number, N and place.
+pub spec fn Code.has_label(self, block: [u8], pool: Int, needed: Int, place: Int) -> Bool {
+  @is_block(block)
+    and @strand_in(block) is some(strand)
+    and strand.pool == pool
+    and strand.needed == needed
+    and strand.place == place
+}

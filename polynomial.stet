@@ -95,15 +95,18 @@ fn to_values(edit coefficients: [u16], levels: Levels) {
 
 // Replaces each two items whose indexes differ only in this level's bit.
 inline fn for_each_pair(edit items: [u16], level: Int, mix: fn(u16, u16, u16) -> (u16, u16)) {
-  require 0 <= level < 16, items.size <= 1 << 16, items.size % (2 << level) == 0
+  require 0 <= level < 16, items.size <= 1 << 16
 
   half = 1 << level
-  for start in 0..items.size by 2 * half {
+  var start = 0
+  while start + 2 * half <= items.size {
     twiddle = steps.twiddles[start + half]
     for at in start..start + half {
       (low, high) = mix(items[at], items[at + half], twiddle)
       items[at] = low
       items[at + half] = high
     }
+
+    start += 2 * half
   }
 }

@@ -148,6 +148,15 @@ pub proof fn no_number_is_guessed(code: Code, received: [u8]) {
   }
 }
 
+// A pool's strands all differ, and rule 3 holds for them too.
+pub proof fn a_pool_has_different_strands(code: Code, message: [u8], pool: Int, spares: Int) {
+  claim if code.encode_pool(message, pool, spares) returns strands {
+    every place, strand in strands {
+      has_no_doubled_stretch(strand, code.repeat_length) and not strands[..place].has(strand)
+    }
+  }
+}
+
 proof fn the_root_is_that_block(code: Code, received: [u8], block: [u8], repeats: Int) {
   require code.is_block(block),
     code.is_block(code.root(received)),

@@ -36,6 +36,12 @@ proof fn a_number_fits_its_bytes(code: Code, bytes: Int) {
   if size <= bytes { bytewise.less_is_above_more_bytes(code.count(), size, bytes) }
 }
 
+proof fn a_block_is_small(code: Code) {
+  claim code.data_size <= layout.max_data_size
+
+  a_number_fits_its_bytes(code, code.data_size)
+}
+
 // Each block has a number below the count, and no other block has that number.
 pub proof fn each_block_has_its_own_number(code: Code, a: [u8], b: [u8]) {
   require code.is_block(a), code.is_block(b)
