@@ -28,11 +28,81 @@ pub type Gathering {
   needed: u16 = 0,                     // The N of the first strand.
   shares: Map<u16, List<u8>> = Map(),  // The first share that was seen for each place.
   has_conflict: Bool = false,
+  pub readonly seen: ProofOnly<List<Strand>> = proof_only([]),  // Every strand that was added.
+}
+  claim @share_size % 2 == 0, @share_size <= layout.max_data_size
+
+  // It holds one share for each place that was seen, and nothing else.
+  claim @shares.size == count_places(@seen)
+  claim every _, share in @shares { share.size == @share_size }
+  claim every place: u16 { @shares.has(place) == has_place(@seen, place) }
+
+  claim if @seen.size > 0 { @needed == @seen[0].needed and @needed >= 1 }
+  claim if @has_conflict {
+    not all_agree(@seen)
+  } else {
+    every strand in @seen {
+      strand.needed == @needed and @shares.get(strand.place) == strand.share
+    }
+  }
+
+pub spec fn has_place(strands: [Strand], place: Int) -> Bool {
+  any strand in strands { strand.place == place }
 }
 
-pub fn Gathering.new(pool: u16, share_size: Size) -> Gathering { Gathering { pool, share_size } }
+// How many different places the strands have.
+pub spec fn count_places(strands: [Strand]) -> Int {
+  claim result >= 0, (result == 0) == (strands.size == 0)
+
+  last = strands.last() else return 0
+  earlier = strands[..strands.size - 1]
+  count_places(earlier) + if has_place(earlier, last.place) { 0 } else { 1 }
+}
+
+// Whether no two disagree about N, or about what a place holds.
+pub spec fn all_agree(strands: [Strand]) -> Bool {
+  every a in strands {
+    every b in strands {
+      a.needed == b.needed and (a.place != b.place or a.share == b.share)
+    }
+  }
+}
+
+// Whether this is a true answer for these strands. Whether there's a message in enough of them, and
+// what it is, isn't said here.
+pub spec fn is_refusal(reason: NoMessage, strands: [Strand]) -> Bool {
+  if strands.size == 0 { return reason is :nothing_found }
+  if not all_agree(strands) { return reason is :mixed }
+  shortfall = strands[0].needed - count_places(strands)
+  if shortfall > 0 { reason is :too_few(more) and more == shortfall } else { reason is :mixed }
+}
+
+pub spec fn are_enough(strands: [Strand]) -> Bool {
+  strands.size > 0 and all_agree(strands) and count_places(strands) >= strands[0].needed
+}
+
+// Whether the places are in rising order, and none of the strands has one.
+pub spec fn are_unread(places: [Int], strands: [Strand]) -> Bool {
+  (every at in 1..places.size { places[at - 1] < places[at] })
+    and every place in places { not has_place(strands, place) }
+}
+
+pub fn Gathering.new(pool: u16, share_size: Size) -> Gathering {
+  proved require share_size % 2 == 0, share_size <= layout.max_data_size
+
+  claim result.pool == pool, result.share_size == share_size, result.seen.size == 0
+
+  Gathering { pool, share_size }
+}
 
 pub fn Gathering.add(edit self, take strand: Strand) {
+  proved require strand.share.size == @share_size, strand.needed >= 1
+
+  claim @seen == old @seen + [old strand], @pool == old @pool, @share_size == old @share_size
+  claim never panics
+  claim terminates
+
+  @seen = proof_only(@seen + [strand])
   if @shares.is_empty() { @needed = strand.needed }
   if strand.needed != @needed { @has_conflict = true }
   match @shares.get(strand.place) {
@@ -42,6 +112,11 @@ pub fn Gathering.add(edit self, take strand: Strand) {
 }
 
 pub fn Gathering.recover(self) -> Recovered fails NoMessage {
+  claim if fails reason { is_refusal(reason, @seen) }
+  claim if succeeds { are_enough(@seen) and are_unread(result.missing, @seen) }
+  claim never panics
+  claim terminates
+
   if @shares.is_empty() { fail :nothing_found }
   if @has_conflict { fail :mixed }
   if @shares.size < @needed { fail :too_few(@needed - @shares.size) }
@@ -51,11 +126,18 @@ pub fn Gathering.recover(self) -> Recovered fails NoMessage {
   known = places[..@needed].map(place => Share { place, bytes: @shares[place] })
   body = erasure.first_shares(@needed, known, @share_size)
   contents = layout.unwrap(@pool, body) else fail :mixed
+  Recovered { message: contents.message, missing: @missing_places(contents.strand_count) }
+}
+
+fn Gathering.missing_places(self, strand_count: u16) -> List<Int> {
+  claim are_unread(result, @seen), every place in result { 0 <= place < strand_count }
+  claim every place in 0..strand_count { has_place(@seen, place) or result.has(place) }
+  claim never panics
 
   var missing = List<Int>()
-  for place in 0..contents.strand_count {
+  for place in 0..strand_count {
     if not @shares.has(u16(place)) { missing.push(place) }
   }
 
-  Recovered { message: contents.message, missing }
+  missing
 }

@@ -88,3 +88,31 @@ pub spec fn Code.has_label(self, block: [u8], pool: Int, needed: Int, place: Int
     and strand.needed == needed
     and strand.place == place
 }
+
+pub spec fn PoolReader.code(self) -> Code { @decoder.code }
+
+pub spec fn PoolReader.pool(self) -> Int { @gathered.pool }
+
+// The strand of each good read so far, copies included.
+internal spec fn PoolReader.good_strands(self) -> [Strand] { @gathered.seen }
+
+// The letters that have been pushed since the last `finish`.
+pub spec fn PoolReader.unfinished(self) -> [u8] { @decoder.received() }
+
+// Whether this is what a reader becomes by taking a read. Only a good one changes what it keeps.
+pub spec fn PoolReader.is_after_read(self, before: PoolReader, received: [u8]) -> Bool {
+  (code, now, then) = (before.code(), @counts, before.counts)
+  found = code.strand_in(received)
+  is_good = found is some(strand) and strand.pool == before.pool()
+  identical(@code(), code)
+    and @pool() == before.pool()
+    and now.good - then.good == (if is_good { 1 } else { 0 })
+    and now.foreign - then.foreign == (if found is not none and not is_good { 1 } else { 0 })
+    and now.unreadable - then.unreadable == (if found is none { 1 } else { 0 })
+    and if is_good and found is some(strand) {
+      @good_strands() == before.good_strands() + [strand]
+        and code.has_repeats(received, now.repeats - then.repeats)
+    } else {
+      identical(@gathered, before.gathered) and now.repeats == then.repeats
+    }
+}

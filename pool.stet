@@ -123,41 +123,104 @@ pub type PoolReader {
   decoder: Decoder,
   gathered: Gathering,
 }
+  claim @decoder.code.data_size >= layout.min_data_size
+  claim @gathered.share_size == layout.share_size(@decoder.code.data_size)
 
 pub fn PoolReader.new(code: Code, pool: Int) -> PoolReader fails BadPool {
+  claim if code.data_size < 16 {
+    fails :blocks_too_small(_)
+  } else if not (0 <= pool <= 65_535) {
+    fails :bad_pool_number(_)
+  } else {
+    succeeds and identical(result.code(), code) and result.pool() == pool
+  }
+
+  claim if succeeds {
+    result.counts == ReadCounts {} and result.good_strands().size == 0 and result.unfinished() == []
+  }
+
+  claim never panics
+  claim terminates
+
+  proof a_block_is_small(code)
   gathered = Gathering.new(code.pool_number(pool), layout.share_size(code.data_size))
   PoolReader { decoder: Decoder.new(code), gathered }
 }
 
 // Takes a whole read. This doesn't disturb one that's being given in pieces.
 pub fn PoolReader.add(edit self, received: [u8]) {
+  claim @is_after_read(old self, received), @unfinished() == (old self).unfinished()
+  claim never panics except [Reducer.count_repeats, add_repeats, count_read]
+  claim terminates
+
   block: Decoded? = @decoder.code.decode_block(received) catch _ { none }
-  @take_block(block)
+  @take_block(block, proof_only(received))
 }
 
 // Takes the next letters of a read that comes in pieces. It doesn't count until `finish` is called.
-pub fn PoolReader.push(edit self, letters: [u8]) { @decoder.push(letters) }
+pub fn PoolReader.push(edit self, letters: [u8]) {
+  claim @unfinished() == (old self).unfinished() + letters
+  claim identical(@code(), (old self).code()), identical(@gathered, old @gathered)
+  claim @counts == old @counts
+  claim never allocates
+  claim never panics except [Reducer.count_repeats]
+  claim terminates
+
+  @decoder.push(letters)
+}
 
 // Ends the read that was pushed. The next push starts a new one.
 pub fn PoolReader.finish(edit self) {
+  spec received = (old self).unfinished()
+
+  claim @is_after_read(old self, received), @unfinished() == []
+  claim never panics except [add_repeats, count_read]
+  claim terminates
+
   block: Decoded? = @decoder.finish() catch _ { none }
-  @take_block(block)
+  @take_block(block, proof_only(received))
 }
 
 // Returns the message, as far as the reads so far can tell. More can be given afterward.
-pub fn PoolReader.recover(self) -> Recovered fails NoMessage { @gathered.recover() }
+pub fn PoolReader.recover(self) -> Recovered fails NoMessage {
+  spec strands = @good_strands()
+
+  claim if fails reason { gathering.is_refusal(reason, strands) }
+  claim if succeeds {
+    gathering.are_enough(strands) and gathering.are_unread(result.missing, strands)
+  }
+
+  claim never panics
+  claim terminates
+
+  @gathered.recover()
+}
 
 // The block is none if it was rejected.
-fn PoolReader.take_block(edit self, block: Decoded?) {
+fn PoolReader.take_block(edit self, block: Decoded?, received: ProofOnly<List<u8>>) {
+  proved require match block {
+    some(decoded) => @code().decodes_to(received, decoded)
+    none => not @code().accepts(received)
+  }
+
+  claim @is_after_read(old self, received), identical(@decoder, old @decoder)
+  claim never panics except [add_repeats, count_read]
+  claim terminates
+
+  proof a_block_is_small(@decoder.code)
+  proof if block is some(decoded) { bytewise.bytes_come_back_from_their_number(decoded.data) }
   if block is some(decoded) and layout.unpack(decoded.data) is some(strand) {
     if strand.pool == @gathered.pool {
-      @counts.good += 1
-      @counts.repeats += decoded.repeats
+      count_read(edit @counts.good)
+      @counts.repeats = add_repeats(@counts.repeats, decoded.repeats)
       @gathered.add(strand)
     } else {
-      @counts.foreign += 1
+      count_read(edit @counts.foreign)
     }
   } else {
-    @counts.unreadable += 1
+    count_read(edit @counts.unreadable)
   }
 }
+
+// This would overflow after 2^63 reads.
+inline fn count_read(edit count: Int) { count += 1 }

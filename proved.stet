@@ -7,7 +7,7 @@
 import big { Nat }
 import ./padding
 import ./roots { has_no_doubled_stretch, is_stuttered }
-import ./stutter { Code, Decoded, Decoder }
+import ./stutter { Code, Decoded, Decoder, PoolReader }
 
 // Rules 1 and 2: after any repeats, a block gives back its data, and how many there were.
 pub proof fn a_block_survives(code: Code, data: [u8], ends: [Int], received: [u8]) {
@@ -155,6 +155,39 @@ pub proof fn a_pool_has_different_strands(code: Code, message: [u8], pool: Int, 
       has_no_doubled_stretch(strand, code.repeat_length) and not strands[..place].has(strand)
     }
   }
+}
+
+// After any repeats, a pool's strand is good for a reader of its number, which counts the repeats
+// truly. For any other reader it's foreign. `add` and `finish` both claim `is_after_read`.
+pub proof fn a_strand_is_recognized(
+  message: [u8],
+  pool: Int,
+  spares: Int,
+  place: Size,
+  ends: [Int],
+  received: [u8],
+  before: PoolReader,
+  after: PoolReader,
+) {
+  spec code = before.code()
+
+  require code.encode_pool(message, pool, spares) returns strands
+    and place < strands.size
+    and is_stuttered(received, strands[place], ends, code.repeat_length)
+  require after.is_after_read(before, received)
+
+  claim after.counts.unreadable == before.counts.unreadable
+  claim if before.pool() == pool {
+    after.counts.good == before.counts.good + 1
+      and after.counts.repeats == before.counts.repeats + ends.size
+      and after.good_strands().last()
+        == code.strand_in(code.encode_pool(message, pool, spares)[place])
+  } else {
+    after.counts.foreign == before.counts.foreign + 1
+      and after.good_strands() == before.good_strands()
+  }
+
+  repeats_are_seen_through(code, code.encode_pool(message, pool, spares)[place], ends, received)
 }
 
 proof fn the_root_is_that_block(code: Code, received: [u8], block: [u8], repeats: Int) {
