@@ -4,7 +4,8 @@ place, as happens when DNA is copied. A repeat of length 3 turns `GATTACA` into 
 
 You choose an alphabet, a repeat length and a block size. Data is stored as blocks that have no
 doubled stretch of that length. Decoding removes any number of repeats, even repeats of repeats, and
-says how many there were.
+says how many there were. If strands share a tube, store the message as a [pool](#pools), which
+also survives lost, shuffled and damaged strands.
 
 ## Using it
 Add the package with `stet add PATH_TO_THIS_FOLDER lab/stutter`.
@@ -44,14 +45,73 @@ alphabet, or reduces to a block that no data is encoded as. **Only repeats of th
 corrected, and there's no checksum.** Other damage that leaves the reduced length right, such as a
 changed letter, usually decodes to wrong data. **So does a message whose blocks are out of order, or
 that has lost or gained one,** unless that leaves it without its end. A lost last block is noticed
-most of the time, but not always. If strands can be lost or mixed up, use `encode_block`, and put an
-index and a checksum in each.
+most of the time, but not always. If strands can be lost, mixed up or damaged, use a pool.
 
 Blocks may have long runs of one letter, up to 2 × `repeat_length` - 1, and nothing balances their
 G and C.
 
 demo/main.stet shows strands before and after they're damaged. Build it with
 `stet build demo/main.stet -o tmp/demo`, and run `tmp/demo`.
+
+## Pools
+A pool is a list of N + spares different blocks, each with a label and a check. Any N of them give
+the message back, in any order, among copies, damaged reads and the strands of other pools.
+
+```stet
+import lab/stutter { Code, PoolReader }
+
+fn main() {
+  code = Code.new("ACGT", repeat_length: 3, block_size: 150)
+  message = "Real strands share a tube, and come back in any order."
+  strands = code.encode_pool(message, pool: 7, spares: 2)  // N is 3, so there are 5.
+
+  var reader = PoolReader.new(code, pool: 7)
+  reader.add(strands[4])
+  reader.add(concat([strands[1][..13], strands[1][10..]]))  // This has a repeat.
+  reader.add(strands[0][1..])  // This has lost a letter.
+  _ = reader.recover() catch reason { Console.print("{reason}") }  // It needs 1 more strand.
+
+  // A read can also be given in pieces.
+  for piece in strands[3].chunks(50) { reader.push(piece) }
+  reader.finish()
+
+  recovered = reader.recover()
+  Console.print(recovered.message.utf8_lossy())
+  Console.print("Make places {recovered.missing} again.")  // They're 0 and 2.
+  Console.print("{reader.counts.good} good, {reader.counts.unreadable} unreadable")  // 3 and 1.
+}
+```
+
+| Call | What it does |
+|-|-|
+| `code.encode_pool(message, pool, spares)` | Returns the strands, always the same for the same input. A strand's *place* is its position in the list. |
+| `PoolReader.new(code, pool)` | Starts reading the pool with that number. |
+| `add(received)`, or `push(letters)` and then `finish()` | Takes one read. No read stops the reading. |
+| `counts` | Has the `good`, `foreign` and `unreadable` reads so far, and the `repeats` removed from good ones. |
+| `recover()` | Returns the `message`, and the `missing` places that had no good read, spares included. You can give more reads afterward. |
+
+`recover` fails with the first of these that applies:
+1. `:nothing_found`, if no read was good.
+2. `:mixed`, if good reads disagree about N or about what one place holds.
+3. `:too_few(more_needed)`, with how many more different strands it takes.
+4. `:mixed`, if what it recovers from the N lowest places fails the check of the whole message.
+
+A pool is refused if its blocks hold under 16 bytes, its number isn't from 0 to 65,535, its count of
+spares is negative, or it would have over 65,535 strands. Give each message in a tube its own
+number. To have missing places made again, pass the same number and count of spares as before.
+
+Labels and checks take 10 or 11 bytes of each block, and 11 more for the message. So 150 letters of
+DNA carry 26 bytes, and a pool of those holds up to 1.7 MB. [FORMAT.md](FORMAT.md) has the exact
+layout.
+
+**Two promises rest on chance,** and on SHA-256 behaving like a random function:
+- A read with damage other than repeats passes as good about once in 2^32, or less.
+- A wrong message passes the check of the whole about once in 2^64.
+
+So only by chance do you get a message that wasn't stored under that pool number. A damaged read
+that does pass is taken for a strand, and can make the answer `:mixed`. Recovery from any N strands,
+with any repeats, doesn't rest on chance. The checks have no key, so they won't stop someone who
+forges strands on purpose.
 
 ## Speed and memory
 These are millions of letters a second from bench/main.stet, on one core of a recent Xeon, for DNA
@@ -69,6 +129,11 @@ than `max_memory` bytes. That's 1 GiB unless you pass another, which allows bloc
 of DNA, or 26,000 of any alphabet. No block size can be over 2^22.
 
 Repeats cost no memory, and five billion in a row are removed in about half a second.
+
+With blocks of 150 letters, a megabyte with a tenth more in spares takes about 0.15 seconds to store
+as a pool, and the same to recover from one read of each strand. `recover` works the message out
+anew each time, but its first three failures take no time, so it's cheap to ask until there are
+enough strands.
 
 ## What's proved, and what's tested
 Proved of the code that you call, for every alphabet, repeat length and block size. proved.stet has
@@ -93,13 +158,30 @@ the first six as laws, and the rest are claims in stutter.stet.
 - **Every call that makes a code, encodes or decodes comes to an end, and no input makes it panic,**
   apart from the limits below.
 
+Proved of pools:
+- **A pool has N + spares different strands,** each an ordinary block with its pool number, N and
+  place. N is within the allowance of 12 bytes a block and 16 a message. Storing and making a reader
+  refuse just what's listed above, each for its own reason.
+- **A strand with any repeats is good,** and its repeats are truly counted. For a reader of another
+  pool number, it's foreign. A read is unreadable just when it doesn't reduce to a block with the
+  right check and a possible label. Each read counts once, whole or in pieces.
+- **Foreign and unreadable reads change nothing but their counts.** A reader keeps one share for
+  each place that had a good read, however many copies it had, and `push` never allocates.
+- **The first three failures of `recover` come just when they apply,** and the count of strands
+  still needed is exact. The missing places are in rising order, and none of them had a good read.
+- **Every call on a pool comes to an end, and no input makes it panic,** apart from the limits
+  below.
+
+**That any N strands give the message back is only tested,** as is the arithmetic of the spares. The
+check of the whole message is made on every call that returns one.
+
 Where the proofs stop:
 - They take the definitions of a repeat and of a doubled stretch in roots.stet as right, and rely on
-  the claims of Stet's own `std` and `big`.
+  the claims of Stet's own `std` and `big`. For pools, layout.stet's `strand_in` defines a strand.
 - They're about calls that don't run out of memory. Nor do they cover the stack that `big` needs to
   multiply, in `Code.new`.
-- A count of repeats is checked at run time, and panics at 2^63. Other checks stay in the built
-  code, and `stet add` counts them, but the proofs show that none of those can fail.
+- A count of repeats or reads is checked at run time, and panics at 2^63. Other checks stay in the
+  built code, and `stet add` counts them, but the proofs show that none of those can fail.
 - Nothing is proved about speed, about damage other than repeats, beyond what's said above, or about
   a repeat that spans two blocks.
 
@@ -110,7 +192,15 @@ Only tested:
   limits allow, for four alphabets.
 - That blocks stored earlier stay readable. The proofs would allow another numbering, so
   stored.tests holds the exact blocks of several messages.
-- Which failure `Code.new` and the encoders give, and the text of each failure.
+- Which failure `Code.new` and the plain encoders give, and the text of each failure.
+- That any N strands recover a pool, in any order, with every missing place listed. The spares are
+  compared with Lagrange's formula, and tried for every choice out of nine strands and at every size
+  of transform. test/large_pools.stet tries a megabyte, and pools of 65,535 strands.
+- That damaged reads and mixed messages fail their checks. The chances aren't proved or measured.
+- That a reader's peak memory doesn't grow with copies, bad reads or repeats. test/pool_memory.stet
+  measures it on 750,000 reads and 110 million repeats.
+- That stored pools stay readable, and follow FORMAT.md. stored.tests holds strands that a separate
+  program made from that page.
 
 The tests also compare the code with the slow versions in plain.tests, on every short string and on
 random long ones. test/large.stet tries blocks of 10,000 letters, over four billion repeats, and one
@@ -118,4 +208,5 @@ code on many threads.
 
 To read the proofs, start with proved.stet, and meaning.stet for the terms in stutter.stet's claims.
 The reducer is tied to roots.stet by runs.stet, and the numbering to counting.stet by bytewise.stet
-and proofs/.
+and proofs/. For pools, start with pool.stet. Its strands are laid out by layout.stet and collected
+by gathering.stet, and erasure.stet works out the spares.

@@ -1,7 +1,7 @@
 // Times the package on random data, for several codes and kinds of damage.
 
 import random
-import stutter { Code, Decoder }
+import stutter { Code, Decoder, PoolReader }
 
 fn main() {
   Console.print("Millions of letters a second. Damaged blocks have a repeat for every ten letters.")
@@ -18,6 +18,7 @@ fn main() {
   }
 
   time_endless_repeats()
+  time_a_pool()
 }
 
 fn time_messages(radix: Size, repeat_length: Size, block_size: Size) {
@@ -79,6 +80,19 @@ fn time_endless_repeats() {
   elapsed = Clock.monotonic() - start
   if decoded.data != "data".bytes { panic("wrong answer") }
   Console.print("{decoded.repeats.with_commas()} repeats in one block took {elapsed.ms()}ms.")
+}
+
+fn time_a_pool() {
+  code = Code.new("ACGT", 3, 150)
+  var rng = random.new(1), reader = PoolReader.new(code, 7)
+  message = rng.bytes(1_000_000)
+  start = Clock.monotonic()
+  strands = code.encode_pool(message, 7, 4000)
+  stored = Clock.monotonic()
+  for strand in strands[4000..] { reader.add(strand) }
+  if reader.recover().message != message { panic("wrong answer") }
+  (storing, reading) = (stored - start, Clock.monotonic() - stored)
+  Console.print("A megabyte's pool took {storing.ms()}ms to store, and {reading.ms()}ms to read.")
 }
 
 fn row(cells: [Text]) -> Text { cells.map(cell => cell.pad_start(9)).join("") }
