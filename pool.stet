@@ -91,7 +91,6 @@ fn Code.block_of(self, strand: Strand) -> List<u8> {
   claim never panics
   claim terminates
 
-  proof a_block_is_small(self)
   proof a_number_fits_its_bytes(self, @data_size)
   data = layout.pack(strand, @data_size)
   block = @block_for(data)
