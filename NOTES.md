@@ -1,12 +1,7 @@
 # Notes
 
 ## Open questions about the spec
-- With more than N places read, which strands is the message recovered from? Here it's the N lowest
-  places, so the order of reads never matters. If a pool number was used twice, and the other
-  message's strands were only read at higher places, the message is still given, and those places
-  aren't listed as missing. The alternative is to check every strand, and answer "mixed".
-- Is a message that's stored again with another count of spares the same pool? Here it isn't. The
-  count is stored with the message, so the two can be reported as mixed.
+None.
 
 ## Rules that must always hold
 1. However often stretches of the chosen length are repeated in a block, even inside earlier
@@ -20,8 +15,12 @@
    repeats they have. The order of the reads, extra copies, and foreign or unreadable reads make no
    difference to that.
 8. I never get a message that wasn't stored under that pool number, unless a damaged read passes its
-   check (once in 2^32) or a wrong message passes the check of the whole (once in 2^64).
+   check (once in 2^32, for each side that it's tried from) or a wrong message passes the check of
+   the whole (once in 2^64).
 9. Reading a pool takes no more memory for more copies, more bad reads or more repeats.
+10. Barring chance, with partners given, flipping any of my reads changes no answer, and no count
+    but that of flipped reads.
+11. Without partners, a read is only ever taken as it stands, and none counts as flipped.
 
 ## Other rules that a user would notice
 - Stored blocks depend on the numbering, so it must not change. Blocks are in dictionary order of
@@ -39,7 +38,15 @@
 - Stored pools depend on the layout in FORMAT.md, so it must not change.
 - A pool is refused for the first of these that applies: its code's blocks hold under 16 bytes, its
   number isn't from 0 to 65,535, its spares are negative, it would have over 65,535 strands. A
-  reader is refused for the first two.
+  reader is refused for the first two, and then for bad partners. An empty list of partners is bad,
+  and isn't the same as giving none.
+- The message comes from the N lowest places read. If a pool number was used twice, and the other
+  message's strands were only read at higher places, the message is still given, and those places
+  aren't listed as missing.
+- A message that's stored again with another count of spares is another message, so the two can be
+  reported as mixed.
+- With partners, good from either side comes ahead of foreign, and foreign from either side ahead of
+  unreadable. A read that's good from both sides is taken as it stands, and doesn't count as flipped.
 - Once good reads have disagreed, a reader always answers "mixed", but it goes on counting.
 - A read that's given in pieces counts for nothing until it's finished. Whole reads and questions in
   the meantime don't disturb it.
