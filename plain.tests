@@ -34,6 +34,28 @@ pub fn stutter(letters: [u8], length: Size, times: Size, edit rng: random.Rng) -
   result
 }
 
+// Returns the read backward, with each letter of the alphabet replaced by its partner.
+pub fn flip(received: [u8], alphabet: [u8], partners: [u8]) -> List<u8> {
+  received.reversed().map(byte => if alphabet.find(byte) is some(at) { partners[at] } else { byte })
+}
+
+// Whether the partners are the alphabet's letters once each, and pair both ways.
+pub fn are_partners(alphabet: [u8], partners: [u8]) -> Bool {
+  partners.sorted() == alphabet.sorted()
+    and flip(flip(alphabet, alphabet, partners), alphabet, partners) == alphabet
+}
+
+// Pairs some of the letters at random, and leaves the rest as their own partners.
+pub fn random_partners(alphabet: [u8], edit rng: random.Rng) -> List<u8> {
+  var partners = copy alphabet, order = List.filled_by(alphabet.size, at => at)
+  rng.shuffle(edit order)
+  for pair in 0..rng.between(0, alphabet.size / 2) {
+    partners.swap(order[2 * pair], order[2 * pair + 1])
+  }
+
+  partners
+}
+
 // Lists every string of this size over the alphabet.
 pub fn all_strings(alphabet: [u8], size: Size) -> List<List<u8>> {
   var strings: List<List<u8>> = [[]]

@@ -1,0 +1,35 @@
+import random
+import ./plain
+
+fn dna() -> Partners { Partners.of("ACGT", "TGCA") else panic("bad partners") }
+
+test "flips, worked by hand" {
+  expect dna().flip("AACG") == "CGTT".bytes
+  expect dna().flip("AXG") == "CXT".bytes
+  expect dna().flip("") == []
+}
+
+test "every short list of partners is judged as in the plain version" {
+  var accepted = 0
+  for size in 0..=5 {
+    for partners in plain.all_strings("ACGTX", size) {
+      is_accepted = Partners.of("ACGT", partners) is not none
+      expect is_accepted == plain.are_partners("ACGT", partners)
+      if is_accepted { accepted += 1 }
+    }
+  }
+
+  // There's one way to make no pair, six to make one, and three to make two.
+  expect accepted == 10
+}
+
+test "any alphabet flips as in the plain version, and flips back" (seed: u64) {
+  var rng = random.new(seed), bytes = List.filled_by(256, i => u8(i))
+  rng.shuffle(edit bytes)
+  letters = bytes[..each(2, 5, 255, 256)]
+  given = plain.random_partners(letters, edit rng)
+  partners = Partners.of(letters, given) else panic("bad partners")
+  received = rng.bytes(rng.below(300))
+  expect partners.flip(received) == plain.flip(received, letters, given)
+  expect partners.flip(partners.flip(received)) == received
+}
