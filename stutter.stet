@@ -240,7 +240,7 @@ pub fn Code.decode_block(self, received: [u8]) -> Decoded fails Rejected {
   claim never panics except [Reducer.count_repeats]
   claim terminates
 
-  @data_of(Reducer.of(received, @repeat_length, @block_size))
+  @decode_reduced(Reducer.of(received, @repeat_length, @block_size))
 }
 
 // Returns how many strings of block_size letters have no doubled stretch.
@@ -281,7 +281,7 @@ pub fn Code.decode_number(self, received: [u8]) -> DecodedNumber fails Rejected 
   claim terminates
 
   reducer = Reducer.of(received, @repeat_length, @block_size)
-  number = @number_of(reducer)
+  number = @number_of(reducer.root() else fail :too_long, proof_only(received))
   proof bytewise.reversing_swaps_the_ends(number)
   DecodedNumber { number: Nat.from_bytes(number.reversed()), repeats: reducer.repeats }
 }
@@ -300,45 +300,50 @@ fn Code.block_for(self, number: [u8]) -> List<u8> {
   @alphabet.to_letters(@numbering.digits_of(padded), @repeat_length)
 }
 
-fn Code.data_of(self, reducer: Reducer) -> Decoded fails Rejected {
+fn Code.decode_reduced(self, reducer: Reducer) -> Decoded fails Rejected {
   proved require @can_read(reducer)
 
   claim if succeeds { @decodes_to(reducer.seen, result) }
   claim if fails reason { @is_reason(reducer.seen, reason) }
   claim never panics
 
-  var number = @number_of(reducer)
+  root = reducer.root() else fail :too_long
+  Decoded { data: @data_of(root, reducer.seen), repeats: reducer.repeats }
+}
+
+// Returns the data of the block that's left once the repeats are removed from what was received.
+fn Code.data_of(self, root: [u8], received: ProofOnly<List<u8>>) -> List<u8> fails Rejected {
+  proved require root == @root(received), root.size <= @block_size
+
+  claim if succeeds { @stores(root, result) }
+  claim if fails reason { @is_reason(received, reason) }
+  claim never panics
+
+  var number = @number_of(root, received)
   proof a_number_fits_its_bytes(self, @data_size)
   proof bytewise.cut_in_two(number, @data_size)
   if number[@data_size..].any(byte => byte != 0) { fail :unused_block }
   number.truncate(@data_size)
-  Decoded { data: number, repeats: reducer.repeats }
+  number
 }
 
-// Returns the little-endian number of the block that the reducer is left with.
-fn Code.number_of(self, reducer: Reducer) -> List<u8> fails Rejected {
-  require reducer.max_size == @block_size
-  proved require @can_read(reducer)
-
-  spec block = @root(reducer.seen)
+// Returns that block's little-endian number.
+fn Code.number_of(self, root: [u8], received: ProofOnly<List<u8>>) -> List<u8> fails Rejected {
+  require root.size <= @block_size
+  proved require root == @root(received)
 
   claim if succeeds {
-    @is_block(block)
-      and little_endian(result) == @number(block)
+    @is_block(root)
+      and little_endian(result) == @number(root)
       and result.size == @numbering.number_size()
-      and @has_repeats(reducer.seen, reducer.repeats)
   }
 
-  claim if fails reason {
-    @is_reason(reducer.seen, reason) and reason is not :unused_block
-  }
-
+  claim if fails reason { @is_reason(received, reason) and reason is not :unused_block }
   claim never panics
 
-  root = reducer.root() else fail :too_long
   if root.size < @block_size { fail :too_short(root.size) }
 
-  proof roots.a_root_has_no_doubled_stretch(reducer.seen, @repeat_length)
+  proof roots.a_root_has_no_doubled_stretch(received, @repeat_length)
   proof a_block_has_valid_digits(self, root)
   prove every letter in root { @alphabet.has(letter) == @letters().has(letter) }
 
@@ -391,6 +396,11 @@ pub fn Decoder.finish(edit self) -> Decoded fails Rejected {
   claim never panics
   claim terminates
 
-  finished = replace(edit @reducer, Reducer.new(@code.repeat_length, @code.block_size))
-  @code.data_of(finished)
+  finished = @end_block()
+  @code.decode_reduced(finished)
+}
+
+// Starts a new block, and returns the reducer of the one that was pushed.
+fn Decoder.end_block(edit self) -> Reducer {
+  replace(edit @reducer, Reducer.new(@code.repeat_length, @code.block_size))
 }
