@@ -17,7 +17,7 @@ pub type Alphabet {
   claim every value in 0..@radix { @values[@letters[value]] == value }
   claim every byte in 0..256 { @values[byte] >= @radix or @letters[@values[byte]] == byte }
 
-pub spec fn Alphabet.in_order(self) -> [u8] { @letters[..@radix] }
+pub fn Alphabet.in_order(self) -> [u8] { @letters[..@radix] }
 
 pub spec fn Alphabet.has(self, byte: u8) -> Bool { @values[byte] < @radix }
 

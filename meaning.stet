@@ -99,20 +99,37 @@ internal spec fn PoolReader.good_strands(self) -> [Strand] { @gathered.seen }
 // The letters that have been pushed since the last `finish`.
 pub spec fn PoolReader.unfinished(self) -> [u8] { @decoder.received() }
 
+pub spec fn PoolReader.has_partners(self) -> Bool { @partners is not none }
+
+// The read from its other side. Without partners, there's only the side that was given.
+pub spec fn PoolReader.flipped(self, received: [u8]) -> [u8] {
+  if @partners is some(paired) { paired.flipped(received) } else { received }
+}
+
+// Whether the read, as it stands, is a strand with this reader's pool number.
+pub spec fn PoolReader.is_good_side(self, received: [u8]) -> Bool {
+  @code().strand_in(received) is some(strand) and strand.pool == @pool()
+}
+
 // Whether this is what a reader becomes by taking a read. Only a good one changes what it keeps.
 pub spec fn PoolReader.is_after_read(self, before: PoolReader, received: [u8]) -> Bool {
   (code, now, then) = (before.code(), @counts, before.counts)
-  found = code.strand_in(received)
-  is_good = found is some(strand) and strand.pool == before.pool()
+  other_side = before.flipped(received)
+  is_flipped = not before.is_good_side(received) and before.is_good_side(other_side)
+  is_good = before.is_good_side(received) or is_flipped
+  is_unreadable = code.strand_in(received) is none and code.strand_in(other_side) is none
   identical(@code(), code)
     and @pool() == before.pool()
+    and identical(@partners, before.partners)
     and now.good - then.good == (if is_good { 1 } else { 0 })
-    and now.foreign - then.foreign == (if found is not none and not is_good { 1 } else { 0 })
-    and now.unreadable - then.unreadable == (if found is none { 1 } else { 0 })
-    and if is_good and found is some(strand) {
-      @good_strands() == before.good_strands() + [strand]
-        and code.has_repeats(received, now.repeats - then.repeats)
-    } else {
-      identical(@gathered, before.gathered) and now.repeats == then.repeats
-    }
+    and now.flipped - then.flipped == (if is_flipped { 1 } else { 0 })
+    and now.foreign - then.foreign == (if is_good or is_unreadable { 0 } else { 1 })
+    and now.unreadable - then.unreadable == (if is_unreadable { 1 } else { 0 })
+    and if is_good
+        and code.strand_in(if is_flipped { other_side } else { received }) is some(strand) {
+          @good_strands() == before.good_strands() + [strand]
+            and code.has_repeats(received, now.repeats - then.repeats)
+        } else {
+          identical(@gathered, before.gathered) and now.repeats == then.repeats
+        }
 }

@@ -5,6 +5,23 @@ import arrays
 // A byte that isn't a letter is its own partner, so it's no more readable once it's flipped.
 pub type Partners { by_byte: [u8; 256] }
 
+pub spec fn Partners.partner(self, byte: u8) -> u8 { @by_byte[byte] }
+
+// What a read of the other side gives.
+pub spec fn Partners.flipped(self, letters: [u8]) -> [u8] {
+  letters.reversed().map(letter => @partner(letter))
+}
+
+// Whether the partners are the letters once each, and pair both ways.
+pub spec fn are_partners(letters: [u8], partners: [u8]) -> Bool {
+  partners.size == letters.size
+    and (every partner in partners { letters.has(partner) })
+    and partners.all_distinct(partner => partner)
+    and every a in 0..letters.size {
+      every b in 0..letters.size { (partners[a] == letters[b]) == (partners[b] == letters[a]) }
+    }
+}
+
 // `partners` has one for each of the letters, in their order. Returns none unless they're those
 // letters once each, and pair both ways.
 pub fn Partners.of(letters: [u8], partners: [u8]) -> Partners? {

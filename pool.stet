@@ -8,6 +8,7 @@ pub type BadPool =
   | bad_pool_number(Int)
   | negative_spares(Int)
   | too_many_strands(needed: Int, spares: Int)  // `needed` is the N that it would have had.
+  | bad_partners
 
 BadPool is Shown {
   fn text(self) -> Text {
@@ -18,6 +19,7 @@ BadPool is Shown {
       :negative_spares(spares) => "the count of spares {spares} is below 0"
       :too_many_strands(needed, spares) =>
         "a pool has at most {layout.max_strands} strands, and not {needed} plus {spares} spare"
+      :bad_partners => "the partners need to be the alphabet's letters once each, paired both ways"
     }
   }
 }
@@ -113,23 +115,32 @@ pub data ReadCounts {
   foreign: Int = 0,     // Such strands of other pool numbers.
   unreadable: Int = 0,  // Anything else.
   repeats: Int = 0,     // How many were removed from good reads, copies included.
+  flipped: Int = 0,     // How many of the good reads were of the other side, copies included.
 }
+
+// What a read counts as.
+type Verdict = good(strand: Strand, is_flipped: Bool) | foreign | unreadable
 
 // Recovers a pool's message from reads in any order. It keeps one share for each place that it has
 // seen, so copies, bad reads and repeats take no memory.
 pub type PoolReader {
   pub readonly counts: ReadCounts = ReadCounts {},
   decoder: Decoder,
+  partners: Partners?,
   gathered: Gathering,
 }
   claim @decoder.code.data_size >= layout.min_data_size
   claim @gathered.share_size == layout.share_size(@decoder.code.data_size)
 
-pub fn PoolReader.new(code: Code, pool: Int) -> PoolReader fails BadPool {
+// With `partners`, a read may be of either side. They're a letter for each letter of the alphabet,
+// in its order, as "TGCA" is for "ACGT".
+pub fn PoolReader.new(code: Code, pool: Int, partners: [u8]? = none) -> PoolReader fails BadPool {
   claim if code.data_size < 16 {
     fails :blocks_too_small(_)
   } else if not (0 <= pool <= 65_535) {
     fails :bad_pool_number(_)
+  } else if partners is some(given) and not are_partners(code.letters(), given) {
+    fails :bad_partners
   } else {
     succeeds and identical(result.code(), code) and result.pool() == pool
   }
@@ -143,7 +154,12 @@ pub fn PoolReader.new(code: Code, pool: Int) -> PoolReader fails BadPool {
 
   proof a_block_is_small(code)
   gathered = Gathering.new(code.pool_number(pool), layout.share_size(code.data_size))
-  PoolReader { decoder: Decoder.new(code), gathered }
+  paired: Partners? = match partners {
+    some(given) => Partners.of(code.alphabet.in_order(), given) else fail :bad_partners
+    none => none
+  }
+
+  PoolReader { decoder: Decoder.new(code), partners: paired, gathered }
 }
 
 // Takes a whole read. This doesn't disturb one that's being given in pieces.
@@ -152,15 +168,14 @@ pub fn PoolReader.add(edit self, received: [u8]) {
   claim never panics except [Reducer.count_repeats, add_repeats, count_read]
   claim terminates
 
-  block: Decoded? = @decoder.code.decode_block(received) catch _ { none }
-  @take_block(block, proof_only(received))
+  @take_read(Reducer.of(received, @decoder.code.repeat_length, @decoder.code.block_size))
 }
 
 // Takes the next letters of a read that comes in pieces. It doesn't count until `finish` is called.
 pub fn PoolReader.push(edit self, letters: [u8]) {
   claim @unfinished() == (old self).unfinished() + letters
   claim identical(@code(), (old self).code()), identical(@gathered, old @gathered)
-  claim @counts == old @counts
+  claim @counts == old @counts, identical(@partners, old @partners)
   claim never allocates
   claim never panics except [Reducer.count_repeats]
   claim terminates
@@ -176,8 +191,7 @@ pub fn PoolReader.finish(edit self) {
   claim never panics except [add_repeats, count_read]
   claim terminates
 
-  block: Decoded? = @decoder.finish() catch _ { none }
-  @take_block(block, proof_only(received))
+  @take_read(@decoder.end_block())
 }
 
 // Returns the message, as far as the reads so far can tell. More can be given afterward.
@@ -195,30 +209,57 @@ pub fn PoolReader.recover(self) -> Recovered fails NoMessage {
   @gathered.recover()
 }
 
-// The block is none if it was rejected.
-fn PoolReader.take_block(edit self, block: Decoded?, received: ProofOnly<List<u8>>) {
-  proved require match block {
-    some(decoded) => @code().decodes_to(received, decoded)
-    none => not @code().accepts(received)
-  }
+fn PoolReader.take_read(edit self, reducer: Reducer) {
+  proved require @code().can_read(reducer)
 
-  claim @is_after_read(old self, received), identical(@decoder, old @decoder)
+  claim @is_after_read(old self, reducer.seen), identical(@decoder, old @decoder)
   claim never panics except [add_repeats, count_read]
   claim terminates
 
-  proof a_block_is_small(@decoder.code)
-  proof if block is some(decoded) { bytewise.bytes_come_back_from_their_number(decoded.data) }
-  if block is some(decoded) and layout.unpack(decoded.data) is some(strand) {
-    if strand.pool == @gathered.pool {
+  match take @judge(reducer) {
+    :good(strand, is_flipped) => {
       count_read(edit @counts.good)
-      @counts.repeats = add_repeats(@counts.repeats, decoded.repeats)
+      if is_flipped { count_read(edit @counts.flipped) }
+      @counts.repeats = add_repeats(@counts.repeats, reducer.repeats)
       @gathered.add(strand)
-    } else {
-      count_read(edit @counts.foreign)
     }
-  } else {
-    count_read(edit @counts.unreadable)
+    :foreign => count_read(edit @counts.foreign)
+    :unreadable => count_read(edit @counts.unreadable)
   }
+}
+
+// A repeat is still a repeat from the other side, so only the root has to be flipped. That's how a
+// read can come in pieces, and be of any length.
+fn PoolReader.judge(self, reducer: Reducer) -> Verdict {
+  proved require @code().can_read(reducer)
+
+  code = @decoder.code
+  root = reducer.root() else return :unreadable
+  as_given = code.strand_of(root, reducer.seen)
+  if as_given is some(strand) and strand.pool == @gathered.pool { return :good(strand, false) }
+
+  other_side: Strand? = match @partners {
+    some(paired) => code.strand_of(paired.flip(root), proof_only(paired.flipped(reducer.seen)))
+    none => none
+  }
+
+  if other_side is some(strand) and strand.pool == @gathered.pool { return :good(strand, true) }
+  if as_given is none and other_side is none { :unreadable } else { :foreign }
+}
+
+// Returns the strand that's left once the repeats are removed, whichever pool it's of.
+fn Code.strand_of(self, root: [u8], received: ProofOnly<List<u8>>) -> Strand? {
+  proved require @data_size >= layout.min_data_size
+  proved require root == @root(received), root.size <= @block_size
+
+  claim result == @strand_in(received)
+  claim never panics
+  claim terminates
+
+  data = @data_of(root, received) catch _ { return none }
+  proof a_block_is_small(self)
+  proof bytewise.bytes_come_back_from_their_number(data)
+  layout.unpack(data)
 }
 
 // This would overflow after 2^63 reads.

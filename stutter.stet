@@ -17,6 +17,7 @@ import ./gathering { Gathering }
 import ./layout { Strand }
 import ./numbering { Numbering }
 import ./padding
+import ./partners { Partners, are_partners }
 import ./reducer { Reducer }
 import ./roots
 
