@@ -1,6 +1,7 @@
 // Reading a pool from either side. Unless a test says otherwise, it's 1,000 random bytes, as pool 7
 // with 5 spares, so it has 44 strands and needs 39.
 
+import codec
 import random
 import ./helpers { failure_text }
 import ./plain
@@ -115,4 +116,116 @@ test "partners have to be the letters once each, paired both ways" {
 test "the other refusals come ahead of bad partners" {
   expect PoolReader.new(dna(), 65_536, "TGC") fails :bad_pool_number(65_536)
   expect PoolReader.new(Code.new("ACGT", 3, 64), 7, "TGC") fails :blocks_too_small(15)
+}
+
+// A read is a strand from both sides only by chance, unless the partners are made to fit it. These
+// are strands of 16 letters out of 256, which were searched for so that such partners exist.
+const ours_needing_770 = "30d3ce1e666564636261050403020107"
+const ours_needing_2826 = "30d3521d8028086968670d0c0b0a0107"
+const foreign_strand = "6c05910eed01006968670d0c0b0a0908"
+
+// Reads `side` for pool 263, with partners that make `other_side` its flip.
+fn read_two_faced(side: Str, other_side: Str) -> PoolReader {
+  received = codec.from_hex(side) else panic("bad hex")
+  flipped = codec.from_hex(other_side) else panic("bad hex")
+  alphabet = List.filled_by(256, i => u8(i))
+  var partners = copy alphabet
+  for at, letter in received.reversed() {
+    partners[letter] = flipped[at]
+    partners[flipped[at]] = letter
+  }
+
+  expect plain.flip(received, alphabet, partners) == flipped
+  var reader = PoolReader.new(Code.new(alphabet, 16, 16), 263, partners)
+  reader.add(received)
+  reader
+}
+
+test "a read that's good from both sides is taken as it stands" {
+  reader = read_two_faced(ours_needing_770, ours_needing_2826)
+  expect reader.counts == ReadCounts { good: 1 }
+  expect reader.recover() fails :too_few(769)
+
+  turned = read_two_faced(ours_needing_2826, ours_needing_770)
+  expect turned.counts == ReadCounts { good: 1 }
+  expect turned.recover() fails :too_few(2825)
+}
+
+test "good from either side comes ahead of foreign" {
+  expect read_two_faced(ours_needing_770, foreign_strand).counts == ReadCounts { good: 1 }
+
+  turned = read_two_faced(foreign_strand, ours_needing_770)
+  expect turned.counts == ReadCounts { good: 1, flipped: 1 }
+  expect turned.recover() fails :too_few(769)
+
+  // The foreign side is a strand, and not just unreadable.
+  expect read_two_faced(foreign_strand, foreign_strand).counts == ReadCounts { foreign: 1 }
+}
+
+test "a flipped read in pieces may have a million repeats, and whole reads in between" {
+  strands = dna().encode_pool("", 7, 2).map(flip)
+  var reader = reader_of([])
+  for piece in strands[1].chunks(7) { reader.push(piece) }
+  reader.add(strands[2])
+  for _ in 0..1_000_000 { reader.push(strands[1][147..]) }
+  reader.finish()
+  expect reader.counts == ReadCounts { good: 2, flipped: 2, repeats: 1_000_000 }
+  expect reader.recover() == Recovered { message: [], missing: [0] }
+}
+
+fn answer(reader: PoolReader) -> Text {
+  "{reader.recover()}" catch reason { "{reason}" }
+}
+
+test "flipping any reads changes no answer, and no count but that of flipped reads" (
+  message: List<u8>,
+  pool: u16,
+  seed: u64,
+) {
+  var rng = random.new(seed), bytes = List.filled_by(256, i => u8(i))
+  rng.shuffle(edit bytes)
+  alphabet = bytes[..[2, 4, 256, rng.between(3, 255)][rng.below(4)]]
+  partners = plain.random_partners(alphabet, edit rng)
+  length = rng.between(if alphabet.size == 2 { 2 } else { 1 }, 9)
+  code = Code.new(alphabet, length, rng.between(if alphabet.size > 100 { 20 } else { 190 }, 250))
+
+  // Each read says whether it's good. Some strands are lost, and some runs have a rival message.
+  var reads = List<(List<u8>, Bool)>()
+  for strand in code.encode_pool(message, pool, rng.below(10)) {
+    for _ in 0..rng.below(4) { reads.push((strand, true)) }
+    at = rng.below(strand.size)
+    reads.push((concat([strand[..at], [strand[at] ^ 1], strand[at + 1..]]), false))
+    reads.push((concat([strand[..at], strand[at + 1..]]), false))
+  }
+
+  if rng.chance(0.2) { reads.push((code.encode_pool("rival", pool, 0)[0], true)) }
+  for strand in code.encode_pool(message, pool ^ u16(1 << rng.below(16)), 2) {
+    reads.push((strand, false))
+    reads.push((rng.bytes(rng.between(length, 300)), false))
+    reads.push((code.encode_block(rng.bytes(code.data_size)), false))
+  }
+
+  rng.shuffle(edit reads)
+  var one_sided = PoolReader.new(code, pool), reader = PoolReader.new(code, pool, partners)
+  var flipped = 0
+  for (letters, is_good) in reads {
+    var received = plain.stutter(letters, length, rng.below(5), edit rng)
+    one_sided.add(received)
+    if rng.chance(0.5) {
+      received = plain.flip(received, alphabet, partners)
+      if is_good { flipped += 1 }
+    }
+
+    if rng.chance(0.5) {
+      reader.add(received)
+    } else {
+      for piece in received.chunks(rng.between(1, 100)) { reader.push(piece) }
+      reader.finish()
+    }
+
+    expect reader.counts == ReadCounts { ..one_sided.counts, flipped }
+  }
+
+  expect answer(reader) == answer(one_sided)
+  expect one_sided.counts.flipped == 0
 }
