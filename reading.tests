@@ -82,6 +82,13 @@ test "two messages with one pool number are mixed" {
   expect reader_of([other[10]] + ours).recover() fails :mixed
 }
 
+test "a message that's stored again with another count of spares is another message" {
+  ours = dna().encode_pool(random_message(1), 7, 5)
+  again = dna().encode_pool(random_message(1), 7, 6)
+  expect reader_of(ours + again).recover() fails :mixed
+  expect reader_of(ours[..needed - 1] + [again[needed]]).recover() fails :mixed
+}
+
 test "a disagreement comes ahead of too few, and the counting goes on" {
   ours = dna().encode_pool(random_message(1), 7, 5)
   same_place = dna().encode_pool(random_message(2), 7, 5)[1]
