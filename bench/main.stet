@@ -93,6 +93,18 @@ fn time_a_pool() {
   if reader.recover().message != message { panic("wrong answer") }
   (storing, reading) = (stored - start, Clock.monotonic() - stored)
   Console.print("A megabyte's pool took {storing.ms()}ms to store, and {reading.ms()}ms to read.")
+
+  // Each of these is tried as it stands first, so it's the slowest kind of good read.
+  flipped = strands[4000..].map(flip)
+  var two_sided = PoolReader.new(code, 7, partners: "TGCA")
+  flipped_start = Clock.monotonic()
+  for received in flipped { two_sided.add(received) }
+  if two_sided.recover().message != message { panic("wrong answer") }
+  Console.print("With every read flipped, it took {(Clock.monotonic() - flipped_start).ms()}ms.")
+}
+
+fn flip(letters: [u8]) -> List<u8> {
+  letters.reversed().map(letter => "TGCA"["ACGT".find(letter) else panic("that isn't DNA")])
 }
 
 fn row(cells: [Text]) -> Text { cells.map(cell => cell.pad_start(9)).join("") }

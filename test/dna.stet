@@ -1,0 +1,6 @@
+// What the scripts that flip reads share.
+
+// Returns what a read of the other side gives.
+pub fn flip(letters: [u8]) -> List<u8> {
+  letters.reversed().map(letter => "TGCA"["ACGT".find(letter) else panic("that isn't DNA")])
+}
