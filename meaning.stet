@@ -101,6 +101,11 @@ pub spec fn PoolReader.unfinished(self) -> [u8] { @decoder.received() }
 
 pub spec fn PoolReader.has_partners(self) -> Bool { @partners is not none }
 
+// Whether these are the partners that it has for the alphabet's letters.
+pub spec fn PoolReader.flips_by(self, partners: [u8]) -> Bool {
+  @partners is some(paired) and paired.pairs(@code().letters(), partners)
+}
+
 // The read from its other side. Without partners, there's only the side that was given.
 pub spec fn PoolReader.flipped(self, received: [u8]) -> [u8] {
   if @partners is some(paired) { paired.flipped(received) } else { received }
@@ -132,4 +137,13 @@ pub spec fn PoolReader.is_after_read(self, before: PoolReader, received: [u8]) -
         } else {
           identical(@gathered, before.gathered) and now.repeats == then.repeats
         }
+}
+
+// Whether two readers have the same settings, good strands and counts, but for flipped reads.
+pub spec fn PoolReader.is_like(self, other: PoolReader) -> Bool {
+  identical(@code(), other.code())
+    and @pool() == other.pool()
+    and identical(@partners, other.partners)
+    and @good_strands() == other.good_strands()
+    and @counts == ReadCounts { ..other.counts, flipped: @counts.flipped }
 }

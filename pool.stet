@@ -139,10 +139,14 @@ pub fn PoolReader.new(code: Code, pool: Int, partners: [u8]? = none) -> PoolRead
     fails :blocks_too_small(_)
   } else if not (0 <= pool <= 65_535) {
     fails :bad_pool_number(_)
-  } else if partners is some(given) and not are_partners(code.letters(), given) {
+  } else if partners is some(given) and not pairing.are_partners(code.letters(), given) {
     fails :bad_partners
   } else {
     succeeds and identical(result.code(), code) and result.pool() == pool
+  }
+
+  claim if succeeds {
+    if partners is some(given) { result.flips_by(given) } else { not result.has_partners() }
   }
 
   claim if succeeds {
@@ -233,13 +237,32 @@ fn PoolReader.take_read(edit self, reducer: Reducer) {
 fn PoolReader.judge(self, reducer: Reducer) -> Verdict {
   proved require @code().can_read(reducer)
 
+  spec received = reducer.seen
+  spec flipped = @flipped(received)
+
+  claim (result is :good(_, _)) == (@is_good_side(received) or @is_good_side(flipped))
+  claim (result is :unreadable)
+    == (@code().strand_in(received) is none and @code().strand_in(flipped) is none)
+  claim if result is :good(strand, is_flipped) {
+    is_flipped != @is_good_side(received)
+      and @code().strand_in(if is_flipped { flipped } else { received }) == strand
+      and @code().has_repeats(received, reducer.repeats)
+  }
+
+  claim never panics
+  claim terminates
+
+  proof if @partners is some(paired) {
+    pairing.a_flip_has_the_flipped_root(paired, received, @code().repeat_length)
+  }
+
   code = @decoder.code
   root = reducer.root() else return :unreadable
   as_given = code.strand_of(root, reducer.seen)
   if as_given is some(strand) and strand.pool == @gathered.pool { return :good(strand, false) }
 
   other_side: Strand? = match @partners {
-    some(paired) => code.strand_of(paired.flip(root), proof_only(paired.flipped(reducer.seen)))
+    some(paired) => code.strand_of(paired.flip(root), proof_only(flipped))
     none => none
   }
 

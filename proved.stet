@@ -158,7 +158,8 @@ pub proof fn a_pool_has_different_strands(code: Code, message: [u8], pool: Int, 
 }
 
 // After any repeats, a pool's strand is good for a reader of its number, which counts the repeats
-// truly. For any other reader it's foreign. `add` and `finish` both claim `is_after_read`.
+// truly. For any other reader it's foreign, unless that has partners and the other side happens to
+// be good. `add` and `finish` both claim `is_after_read`.
 pub proof fn a_strand_is_recognized(
   message: [u8],
   pool: Int,
@@ -179,15 +180,69 @@ pub proof fn a_strand_is_recognized(
   claim after.counts.unreadable == before.counts.unreadable
   claim if before.pool() == pool {
     after.counts.good == before.counts.good + 1
+      and after.counts.flipped == before.counts.flipped
       and after.counts.repeats == before.counts.repeats + ends.size
       and after.good_strands().last()
         == code.strand_in(code.encode_pool(message, pool, spares)[place])
-  } else {
+  } else if not (before.has_partners() and before.is_good_side(before.flipped(received))) {
     after.counts.foreign == before.counts.foreign + 1
       and after.good_strands() == before.good_strands()
   }
 
   repeats_are_seen_through(code, code.encode_pool(message, pool, spares)[place], ends, received)
+}
+
+// Rule 10: two readers that are alike stay so, if one is given a read and the other is given that
+// read or its flip. The exception, which takes chance, is a read that's good from both sides.
+pub proof fn flipping_changes_nothing(
+  received: [u8],
+  before: PoolReader,
+  after: PoolReader,
+  other_before: PoolReader,
+  other_after: PoolReader,
+  is_flipped: Bool,
+) {
+  spec flipped = before.flipped(received)
+
+  require before.is_like(other_before), after.is_after_read(before, received)
+  require other_after.is_after_read(other_before, if is_flipped { flipped } else { received })
+  require not (is_flipped and before.is_good_side(received) and before.is_good_side(flipped))
+
+  claim after.is_like(other_after)
+
+  stutter.a_flip_loses_nothing(before, received)
+}
+
+// A good read that's flipped is counted as such, unless it's good from both sides.
+pub proof fn a_flipped_read_is_counted(received: [u8], before: PoolReader, after: PoolReader) {
+  spec flipped = before.flipped(received)
+
+  require before.is_good_side(received), not before.is_good_side(flipped)
+  require after.is_after_read(before, flipped)
+
+  claim after.counts.flipped == before.counts.flipped + 1
+  claim after.counts.good == before.counts.good + 1
+  claim after.good_strands().last() == before.code().strand_in(received)
+
+  stutter.a_flip_loses_nothing(before, received)
+}
+
+// Rule 11: without partners, only the read as it stands decides what it counts as.
+pub proof fn one_side_without_partners(received: [u8], before: PoolReader, after: PoolReader) {
+  require not before.has_partners(), after.is_after_read(before, received)
+
+  spec now = after.counts
+  spec then = before.counts
+
+  claim not after.has_partners(), now.flipped == then.flipped
+  claim match before.code().strand_in(received) {
+    some(strand) if strand.pool == before.pool() =>
+      now.good == then.good + 1 and after.good_strands() == before.good_strands() + [strand]
+    some(_) => now.foreign == then.foreign + 1
+    none => now.unreadable == then.unreadable + 1
+  }
+
+  claim now.good + now.foreign + now.unreadable == then.good + then.foreign + then.unreadable + 1
 }
 
 proof fn the_root_is_that_block(code: Code, received: [u8], block: [u8], repeats: Int) {

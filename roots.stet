@@ -22,7 +22,7 @@ pub spec fn root(letters: [u8], length: Int) -> [u8] {
 }
 
 // Repeats the stretch that ends at `end`, if there's one.
-spec fn repeated(letters: [u8], end: Int, length: Int) -> [u8] {
+pub spec fn repeated(letters: [u8], end: Int, length: Int) -> [u8] {
   if 0 < length <= end <= letters.size { letters[..end] + letters[end - length..] } else { letters }
 }
 
@@ -145,7 +145,7 @@ pub proof fn a_root_has_no_doubled_stretch(letters: [u8], length: Int) {
   }
 }
 
-proof fn a_repeat_keeps_the_root(letters: [u8], end: Int, length: Int) {
+pub proof fn a_repeat_keeps_the_root(letters: [u8], end: Int, length: Int) {
   require length >= 1
 
   claim root(repeated(letters, end, length), length) == root(letters, length)

@@ -17,7 +17,7 @@ import ./gathering { Gathering }
 import ./layout { Strand }
 import ./numbering { Numbering }
 import ./padding
-import ./partners { Partners, are_partners }
+import ./partners as pairing { Partners }
 import ./reducer { Reducer }
 import ./roots
 

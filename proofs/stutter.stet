@@ -86,3 +86,16 @@ proof fn storing_one_more(code: Code, blocks: [List<u8>], earlier: [u8], block: 
   roots.a_block_is_its_own_root(block, code.repeat_length)
   one_more_block(code, blocks + [block], blocks.size, data)
 }
+
+// A flip can be undone, and has as many repeats as the read.
+pub proof fn a_flip_loses_nothing(reader: PoolReader, received: [u8]) {
+  spec flipped = reader.flipped(received)
+
+  claim reader.flipped(flipped) == received, flipped.size == received.size
+  claim reader.code().root(flipped).size == reader.code().root(received).size
+
+  if reader.partners is some(paired) {
+    pairing.two_flips_cancel(paired, received)
+    pairing.a_flip_has_the_flipped_root(paired, received, reader.code().repeat_length)
+  }
+}
