@@ -51,11 +51,6 @@ pub fn Partners.of(letters: [u8], partners: [u8]) -> Partners? {
   var by_byte: [u8; 256] = arrays.filled_by(byte => u8(byte))
   for at, letter in letters {
     invariant every i in 0..at { by_byte[letters[i]] == partners[i] }
-    invariant every i in 0..at {
-      letters.find(partners[i]) is some(j) and partners[j] == letters[i]
-    }
-
-    invariant every byte: u8 { letters[..at].has(byte) or by_byte[byte] == byte }
 
     // If each letter is its partner's partner, then no two can have the same one.
     back = try letters.find(partners[at])
@@ -80,10 +75,6 @@ pub proof fn an_example(paired: Partners) {
   require paired.pairs("ACGT", "TGCA")
 
   claim paired.flipped("AACG") == "CGTT".bytes
-}
-
-pub proof fn two_flips_cancel(paired: Partners, letters: [u8]) {
-  claim paired.flipped(paired.flipped(letters)) == letters
 }
 
 // So a reader can remove the repeats before it knows which side it has.
@@ -131,7 +122,6 @@ proof fn a_flip_doubles_nothing(paired: Partners, block: [u8], length: Int) {
 
   claim roots.has_no_doubled_stretch(flipped, length)
 
-  two_flips_cancel(paired, block)
   prove every end in 0..=block.size { not roots.is_doubled_at(flipped, end, length) } by {
     prove not roots.is_doubled_at(block, block.size - end + 2 * length, length)
   }

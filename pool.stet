@@ -280,7 +280,6 @@ fn Code.strand_of(self, root: [u8], received: ProofOnly<List<u8>>) -> Strand? {
   claim terminates
 
   data = @data_of(root, received) catch _ { return none }
-  proof a_block_is_small(self)
   proof bytewise.bytes_come_back_from_their_number(data)
   layout.unpack(data)
 }

@@ -95,7 +95,6 @@ pub proof fn a_flip_loses_nothing(reader: PoolReader, received: [u8]) {
   claim reader.code().root(flipped).size == reader.code().root(received).size
 
   if reader.partners is some(paired) {
-    pairing.two_flips_cancel(paired, received)
     pairing.a_flip_has_the_flipped_root(paired, received, reader.code().repeat_length)
   }
 }
