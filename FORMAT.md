@@ -1,5 +1,5 @@
 # How a pool is stored
-This is all that you need to write your own reader or writer. It must never change.
+This is all that you need to write your own reader or writer. What's stored must never change.
 
 A reader has to be told the code (its alphabet, repeat length and block size) and the pool number.
 Everything else is in the strands. Positions count from 0, and every number is unsigned, with its
@@ -36,7 +36,26 @@ D is at least 16. Let W be D - 10, rounded down to an even number.
 | W | Its *share*. |
 | 4, or 5 if D is odd | The first bytes of the SHA-256 of the 6 + W bytes above. |
 
-A read that breaks any rule so far is unreadable.
+A read that breaks any rule so far is unreadable. Otherwise it's *good* if it has the reader's pool
+number, and *foreign* if it doesn't.
+
+## Flipped reads
+A read of a strand's other side is *flipped*: it's backward, with each letter replaced by its
+partner. Nothing that's stored says which side is which, or what the partners are, so a reader has
+to be told them. They're the alphabet's letters once each, and if a's partner is b then b's is a.
+For `ACGT` they're `TGCA`.
+
+A reader that has partners tries a read both as it stands and flipped, and takes the first of these
+that applies:
+
+1. If it's good as it stands, it's that strand.
+2. If it's good once it's flipped, it's that strand, and counts as a flipped read.
+3. If it's foreign either way, it's foreign.
+4. It's unreadable.
+
+A doubled stretch is still one from the other side. So the repeats can be removed first, with the
+same count, and only the n letters that are left have to be flipped. Flip those letters, and not
+their digits or the block's data.
 
 ## The body
 The shares of places 0 to N - 1, end to end, are the *body*. For a message of L bytes, N is
@@ -86,3 +105,7 @@ And these are the strands:
     AAGTTCTCCGAATCGGCGCCCAATGTGAGGCTCATTTGGAATTTAGTTATATTAGTGAACATATG
     CCAGTCCCAAATAGTAACTCCCTTTGGATCACTCATAGAGAGGACCTAACCGAAGTGAATGACCC
     ACCTTACCACACCAAAGGACTGCATGGTAAAATCTTCCAATAGGCTCGTACTGGGATATCGATTG
+
+With the partners `TGCA`, a flipped read of the first is:
+
+    ATGGTCTTTCAGTCTCCCACCTACATTTCCGGTCCTGTGTGTCGGACTCGTAAGCAAGACGTGAG

@@ -46,7 +46,7 @@ None.
 - A message that's stored again with another count of spares is another message, so the two can be
   reported as mixed.
 - With partners, good from either side comes ahead of foreign, and foreign from either side ahead of
-  unreadable. A read that's good from both sides is taken as it stands, and doesn't count as flipped.
+  unreadable. A read that's good from both sides is taken as it stands, so it isn't flipped.
 - Once good reads have disagreed, a reader always answers "mixed", but it goes on counting.
 - A read that's given in pieces counts for nothing until it's finished. Whole reads and questions in
   the meantime don't disturb it.

@@ -85,9 +85,9 @@ fn main() {
 | Call | What it does |
 |-|-|
 | `code.encode_pool(message, pool, spares)` | Returns the strands, always the same for the same input. A strand's *place* is its position in the list. |
-| `PoolReader.new(code, pool)` | Starts reading the pool with that number. |
+| `PoolReader.new(code, pool)` | Starts reading the pool with that number. Optional `partners` let it read [either side](#reading-either-side). |
 | `add(received)`, or `push(letters)` and then `finish()` | Takes one read. No read stops the reading. |
-| `counts` | Has the `good`, `foreign` and `unreadable` reads so far, and the `repeats` removed from good ones. |
+| `counts` | Has the `good`, `foreign` and `unreadable` reads so far, the `repeats` removed from good ones, and how many good ones were `flipped`. |
 | `recover()` | Returns the `message`, and the `missing` places that had no good read, spares included. You can give more reads afterward. |
 
 `recover` fails with the first of these that applies:
@@ -105,13 +105,48 @@ DNA carry 26 bytes, and a pool of those holds up to 1.7 MB. [FORMAT.md](FORMAT.m
 layout.
 
 **Two promises rest on chance,** and on SHA-256 behaving like a random function:
-- A read with damage other than repeats passes as good about once in 2^32, or less.
+- A read with damage other than repeats passes as good about once in 2^32, or less, for each side
+  that it's tried from.
 - A wrong message passes the check of the whole about once in 2^64.
 
 So only by chance do you get a message that wasn't stored under that pool number. A damaged read
 that does pass is taken for a strand, and can make the answer `:mixed`. Recovery from any N strands,
-with any repeats, doesn't rest on chance. The checks have no key, so they won't stop someone who
-forges strands on purpose.
+with any repeats, doesn't rest on chance unless they're flipped. The checks have no key, so they
+won't stop someone who forges strands on purpose.
+
+### Reading either side
+A sequencer reads either side of DNA. A read of the other side is *flipped*: it's backward, with
+each letter replaced by its partner, so `AACG` comes back as `CGTT`. Give the reader the partners,
+one for each letter of the alphabet in its order, and it takes reads of both sides without being
+told which is which.
+
+```stet
+import lab/stutter { Code, PoolReader }
+
+fn main() {
+  code = Code.new("ACGT", repeat_length: 3, block_size: 65)
+  strands = code.encode_pool("Hi!", pool: 7, spares: 2)
+
+  var reader = PoolReader.new(code, pool: 7, partners: "TGCA")
+  reader.add("ATGGTCTTTCAGTCTCCCACCTACATTTCCGGTCCTGTGTGTCGGACTCGTAAGCAAGACGTGAG")  // Place 0.
+  reader.add(strands[3])
+  reader.add(strands[4])
+
+  Console.print(reader.recover().message.utf8_lossy())
+  Console.print("{reader.counts.good} good, {reader.counts.flipped} flipped")  // 3 and 1.
+}
+```
+
+A flipped read counts just as it would unflipped: good or foreign, for the same place, with the same
+repeats. It counts once, whole or in pieces. Without partners it's unreadable, and the count of
+`flipped` reads stays 0.
+
+Good from either side comes ahead of foreign, and a read that's good from both sides is taken as it
+stands. A strand's other side only passes the check by chance, about once in 2^32, so neither rule
+is likely to matter.
+
+A letter may be its own partner. Partners that aren't the alphabet's letters once each, or that
+don't pair both ways, are refused with `:bad_partners`, after the other refusals.
 
 ## Speed and memory
 These are millions of letters a second from bench/main.stet, on one core of a recent Xeon, for DNA
@@ -131,9 +166,9 @@ of DNA, or 26,000 of any alphabet. No block size can be over 2^22.
 Repeats cost no memory, and five billion in a row are removed in about half a second.
 
 With blocks of 150 letters, a megabyte with a tenth more in spares takes about 0.15 seconds to store
-as a pool, and the same to recover from one read of each strand. `recover` works the message out
-anew each time, but its first three failures take no time, so it's cheap to ask until there are
-enough strands.
+as a pool, and the same to recover from one read of each strand, or a sixth more if they're all
+flipped. `recover` works the message out anew each time, but its first three failures take no time,
+so it's cheap to ask until there are enough strands.
 
 ## What's proved, and what's tested
 Proved of the code that you call, for every alphabet, repeat length and block size. proved.stet has
@@ -163,8 +198,13 @@ Proved of pools:
   place. N is within the allowance of 12 bytes a block and 16 a message. Storing and making a reader
   refuse just what's listed above, each for its own reason.
 - **A strand with any repeats is good,** and its repeats are truly counted. For a reader of another
-  pool number, it's foreign. A read is unreadable just when it doesn't reduce to a block with the
-  right check and a possible label. Each read counts once, whole or in pieces.
+  pool number, it's foreign, unless that reader has partners and the other side is good. A read is
+  unreadable just when no side that's tried reduces to a block with the right check and a possible
+  label. Each read counts once, whole or in pieces.
+- **With partners, flipping a read changes neither the strand that's kept nor any count but
+  `flipped`,** unless it's good from both sides. `flipped` counts just the reads that are good only
+  once they're flipped.
+- **Without partners, only the read as it stands decides what it counts as,** and `flipped` stays 0.
 - **Foreign and unreadable reads change nothing but their counts.** A reader keeps one share for
   each place that had a good read, however many copies it had, and `push` never allocates.
 - **The first three failures of `recover` come just when they apply,** and the count of strands
@@ -177,7 +217,8 @@ check of the whole message is made on every call that returns one.
 
 Where the proofs stop:
 - They take the definitions of a repeat and of a doubled stretch in roots.stet as right, and rely on
-  the claims of Stet's own `std` and `big`. For pools, layout.stet's `strand_in` defines a strand.
+  the claims of Stet's own `std` and `big`. For pools, layout.stet's `strand_in` defines a strand,
+  and partners.stet's `flipped` defines a flip.
 - They're about calls that don't run out of memory. Nor do they cover the stack that `big` needs to
   multiply, in `Code.new`.
 - A count of repeats or reads is checked at run time, and panics at 2^63. Other checks stay in the
@@ -196,9 +237,12 @@ Only tested:
 - That any N strands recover a pool, in any order, with every missing place listed. The spares are
   compared with Lagrange's formula, and tried for every choice out of nine strands and at every size
   of transform. test/large_pools.stet tries a megabyte, and pools of 65,535 strands.
+- That the same strands give the same message, whichever side they were read from. flipping.tests
+  flips reads at random, and compares the answer with that of a reader without partners.
 - That damaged reads and mixed messages fail their checks. The chances aren't proved or measured.
 - That a reader's peak memory doesn't grow with copies, bad reads or repeats. test/pool_memory.stet
-  measures it on 750,000 reads and 110 million repeats.
+  measures it on 750,000 reads and 110 million repeats, and with partners on 450,000 and as many
+  repeats.
 - That stored pools stay readable, and follow FORMAT.md. stored.tests holds strands that a separate
   program made from that page.
 
@@ -209,4 +253,4 @@ code on many threads.
 To read the proofs, start with proved.stet, and meaning.stet for the terms in stutter.stet's claims.
 The reducer is tied to roots.stet by runs.stet, and the numbering to counting.stet by bytewise.stet
 and proofs/. For pools, start with pool.stet. Its strands are laid out by layout.stet and collected
-by gathering.stet, and erasure.stet works out the spares.
+by gathering.stet, erasure.stet works out the spares, and partners.stet flips reads.
