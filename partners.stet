@@ -1,6 +1,5 @@
 // Pairs an alphabet's letters, so that a read of a strand's other side can be turned back.
 
-import arrays
 import ./roots
 
 // A byte that isn't a letter is its own partner, so it's no more readable once it's flipped.
@@ -48,7 +47,8 @@ pub fn Partners.of(letters: [u8], partners: [u8]) -> Partners? {
 
   if partners.size != letters.size { return none }
 
-  var by_byte: [u8; 256] = arrays.filled_by(byte => u8(byte))
+  var by_byte: [u8; 256] = [0; 256]
+  for byte in 0..256 { by_byte[byte] = u8(byte) }
   for at, letter in letters {
     invariant every i in 0..at { by_byte[letters[i]] == partners[i] }
 
