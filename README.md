@@ -166,9 +166,12 @@ of DNA, or 26,000 of any alphabet. No block size can be over 2^22.
 Repeats cost no memory, and five billion in a row are removed in about half a second.
 
 With blocks of 150 letters, a megabyte with a tenth more in spares takes about 0.15 seconds to store
-as a pool, and the same to recover from one read of each strand, or a sixth more if they're all
-flipped. `recover` works the message out anew each time, but its first three failures take no time,
-so it's cheap to ask until there are enough strands.
+as a pool, and the same to recover from one read of each strand. `recover` works the message out
+anew each time, but its first three failures take no time, so it's cheap to ask until there are
+enough strands.
+
+With partners, a read that isn't good as it stands is decoded again from the other side, so it takes
+about twice as long. Its repeats are only removed once.
 
 ## What's proved, and what's tested
 Proved of the code that you call, for every alphabet, repeat length and block size. proved.stet has
