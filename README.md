@@ -174,10 +174,12 @@ With partners, a read that isn't good as it stands is decoded again from the oth
 about twice as long. Its repeats are only removed once.
 
 ## What's proved, and what's tested
-Proved of the code that you call, for every alphabet, repeat length and block size. proved.stet has
-the first six as laws, and the rest are claims in stutter.stet.
-- **Your data comes back, with the true count of repeats.** That holds for a block, a number or a
-  whole message, after any sequence of repeats within its blocks, even repeats of repeats.
+The proofs are about the code that you call, for every alphabet, repeat length and block size. A
+repeat here is always one of the chosen length, inside one block.
+
+Proved of blocks and plain messages:
+- **Your data comes back, with the true count of repeats,** after any sequence of them, even repeats
+  of repeats. That holds for a block, a number, or a message with all of its blocks in order.
 - **Pieces make no difference.** Wherever a block is cut, a `Decoder` gives the data and the count
   that `decode_block` would, and rejects the same blocks.
 - **No encoded block has a doubled stretch.**
@@ -185,53 +187,61 @@ the first six as laws, and the rest are claims in stutter.stet.
   number below `block_count()` has a string.
 - **A block that reduces to the wrong length is rejected,** as too short or too long.
 - **Nothing is guessed.** If a block decodes, then what you gave is exactly the block for that data
-  or number, with that many repeats made in it.
+  or number, with that many repeats made in it. After other damage, that may not be the block that
+  you stored.
 - The reason for a rejection is true of the block, and `decode` names the first bad one. It only
   reports a missing end marker if the blocks hold no message.
 - Encoding refuses only what doesn't fit, and `data_size` is the most bytes that do.
-- `Code.new` refuses just bad settings, and those for which its estimate is over `max_memory`. Up
-  to a block size of 25,000, that estimate is at most 1 GiB.
-- **Removing repeats takes no memory.** `Decoder.push` never allocates, and nor does the step that
-  removes them in the other calls. It works in a buffer whose size the code's settings fix.
-- **Every call that makes a code, encodes or decodes comes to an end, and no input makes it panic,**
-  apart from the limits below.
+- `Code.new` refuses only bad settings, and codes that it estimates need more than `max_memory`. The
+  default limit allows every block size up to 25,000.
+- **Removing repeats takes no extra memory.** It's done in a buffer whose size the code's settings
+  fix, and `Decoder.push` never allocates.
+
+For pools, the proofs cover the strands' labels and how reads are counted, but not the message.
+**That any N strands give your message back, and that you never get a wrong one, is only tested.**
+`recover` does check the whole message each time before it returns one.
 
 Proved of pools:
 - **A pool has N + spares different strands,** each an ordinary block with its pool number, N and
-  place. N is within the allowance of 12 bytes a block and 16 a message. Storing and making a reader
-  refuse just what's listed above, each for its own reason.
-- **A strand with any repeats is good,** and its repeats are truly counted. For a reader of another
-  pool number, it's foreign, unless that reader has partners and the other side is good. A read is
-  unreadable just when no side that's tried reduces to a block with the right check and a possible
-  label. Each read counts once, whole or in pieces.
-- **With partners, flipping a read changes neither the strand that's kept nor any count but
-  `flipped`,** unless it's good from both sides. `flipped` counts just the reads that are good only
-  once they're flipped.
-- **Without partners, only the read as it stands decides what it counts as,** and `flipped` stays 0.
-- **Foreign and unreadable reads change nothing but their counts.** A reader keeps one share for
-  each place that had a good read, however many copies it had, and `push` never allocates.
-- **The first three failures of `recover` come just when they apply,** and the count of strands
-  still needed is exact. The missing places are in rising order, and none of them had a good read.
-- **Every call on a pool comes to an end, and no input makes it panic,** apart from the limits
-  below.
+  place. N is no more than it would be if labels and checks took 12 bytes of each block, and 16 more
+  for the message.
+- `encode_pool` and `PoolReader.new` refuse just what's listed under [Pools](#pools), each with its
+  own reason.
+- **A strand with any repeats is good** for a reader of its pool, which counts those repeats truly.
+  For a reader of another pool number it's foreign, unless that reader has partners and the other
+  side is good.
+- **Each read counts once,** whole or in pieces. It's unreadable just when none of the sides that
+  are tried reduces to a block with the right check and a possible label.
+- **With partners, a flipped read counts as it would unflipped,** and gives the reader the same
+  strand, unless it's good from both sides. Only `flipped` differs, which counts the reads that are
+  good only once they're flipped.
+- **Without partners, a read is only taken as it stands,** and `flipped` stays 0.
+- **Foreign and unreadable reads change nothing but their counts.**
+- **A reader keeps one strand's data for each place that had a good read,** however many copies it
+  had, and `push` never allocates.
+- **The first three failures of `recover` come whenever they apply,** and the count of strands still
+  needed is exact. If none applies, it returns a message or fails with `:mixed`. Which of those it
+  does is only tested.
+- The missing places are in rising order, and none of them had a good read.
 
-**That any N strands give the message back is only tested,** as is the arithmetic of the spares. The
-check of the whole message is made on every call that returns one.
+Proved of both: **every call that makes a code, encodes, decodes or reads a pool comes to an end,
+and no input makes it panic,** apart from the limits below.
 
 Where the proofs stop:
-- They take the definitions of a repeat and of a doubled stretch in roots.stet as right, and rely on
-  the claims of Stet's own `std` and `big`. For pools, layout.stet's `strand_in` defines a strand,
-  and partners.stet's `flipped` defines a flip.
+- They take some definitions as right: a repeat and a doubled stretch in roots.stet, a strand in
+  layout.stet, and a flip in partners.stet. They also rely on the claims of Stet's own `std` and
+  `big`.
 - They're about calls that don't run out of memory. Nor do they cover the stack that `big` needs to
   multiply, in `Code.new`.
-- A count of repeats or reads is checked at run time, and panics at 2^63. Other checks stay in the
-  built code, and `stet add` counts them, but the proofs show that none of those can fail.
-- Nothing is proved about speed, about damage other than repeats, beyond what's said above, or about
-  a repeat that spans two blocks.
+- That a call never allocates is checked in this package's own build, and not again in yours.
+- A count of repeats or reads panics at 2^63. `stet add` reports other run-time checks too, but the
+  proofs show that none of those can fail.
+- Nothing is proved about speed, or about a repeat that spans two blocks. Nor is it proved that
+  other damage is noticed, unless it leaves a wrong length or a byte outside the alphabet.
 
 Only tested:
-- That the rest of `decode`, `decode_block`, `decode_number` and `finish` takes no memory for
-  repeats either. test/memory.stet measures the peak of each on 30 million repeats.
+- That a whole call of `decode`, `decode_block`, `decode_number` or `finish` takes no more memory
+  for more repeats. test/memory.stet measures the peak of each on 30 million repeats.
 - That `Code.new` stays within `max_memory`. test/setup.stet measures the largest codes that two
   limits allow, for four alphabets.
 - That blocks stored earlier stay readable. The proofs would allow another numbering, so
@@ -253,7 +263,8 @@ The tests also compare the code with the slow versions in plain.tests, on every 
 random long ones. test/large.stet tries blocks of 10,000 letters, over four billion repeats, and one
 code on many threads.
 
-To read the proofs, start with proved.stet, and meaning.stet for the terms in stutter.stet's claims.
-The reducer is tied to roots.stet by runs.stet, and the numbering to counting.stet by bytewise.stet
-and proofs/. For pools, start with pool.stet. Its strands are laid out by layout.stet and collected
-by gathering.stet, erasure.stet works out the spares, and partners.stet flips reads.
+To read the proofs, start with the laws in proved.stet. The other rules are claims in stutter.stet
+and pool.stet, whose terms meaning.stet defines. The reducer is tied to roots.stet by runs.stet, and
+the numbering to counting.stet by bytewise.stet and proofs/. A pool's strands are laid out by
+layout.stet and collected by gathering.stet, erasure.stet works out the spares, and partners.stet
+flips reads.
