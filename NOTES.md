@@ -21,6 +21,7 @@ None.
 10. Barring chance, with partners given, flipping any of my reads changes no answer, and no count
     but that of flipped reads.
 11. Without partners, a read is only ever taken as it stands, and none counts as flipped.
+12. What I'm told about a read is just how it would count, and asking changes nothing.
 
 ## Other rules that a user would notice
 - Stored blocks depend on the numbering, so it must not change. Blocks are in dictionary order of
@@ -47,6 +48,8 @@ None.
   reported as mixed.
 - With partners, good from either side comes ahead of foreign, and foreign from either side ahead of
   unreadable. A read that's good from both sides is taken as it stands, so it isn't flipped.
+- A place is disputed if its good reads have different shares, and their N plays no part. So two
+  reads of one place with the same share and different Ns are mixed, but the place isn't disputed.
 - Once good reads have disagreed, a reader always answers "mixed", but it goes on counting.
 - A read that's given in pieces counts for nothing until it's finished. Whole reads and questions in
   the meantime don't disturb it.
