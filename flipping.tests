@@ -216,6 +216,8 @@ test "flipping any reads changes no answer, and no count but that of flipped rea
       if is_good { flipped += 1 }
     }
 
+    expect reader.inspect(received) == one_sided.inspect(letters)
+    expect (reader.inspect(received) is :good(_, _)) == is_good
     if rng.chance(0.5) {
       reader.add(received)
     } else {

@@ -118,6 +118,9 @@ pub data ReadCounts {
   flipped: Int = 0,     // How many of the good reads were of the other side, copies included.
 }
 
+// What a caller is told about a read. `needed` is the N on its label.
+pub type ReadKind = good(needed: Int, place: Int) | foreign | unreadable
+
 // What a read counts as.
 type Verdict = good(strand: Strand, is_flipped: Bool) | foreign | unreadable
 
@@ -196,6 +199,18 @@ pub fn PoolReader.finish(edit self) {
   claim terminates
 
   @take_read(@decoder.end_block())
+}
+
+// Says how a whole read would count, without counting it.
+pub fn PoolReader.inspect(self, received: [u8]) -> ReadKind {
+  claim never panics except [Reducer.count_repeats]
+  claim terminates
+
+  match @judge(Reducer.of(received, @decoder.code.repeat_length, @decoder.code.block_size)) {
+    :good(strand, _) => :good(strand.needed, strand.place)
+    :foreign => :foreign
+    :unreadable => :unreadable
+  }
 }
 
 // Returns the message, as far as the reads so far can tell. More can be given afterward.

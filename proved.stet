@@ -245,6 +245,26 @@ pub proof fn one_side_without_partners(received: [u8], before: PoolReader, after
   claim now.good + now.foreign + now.unreadable == then.good + then.foreign + then.unreadable + 1
 }
 
+// Rule 12: what `inspect` says of a read is how `add` or `finish` then counts it. It can't change
+// the reader, which it doesn't take with `edit`.
+pub proof fn a_read_counts_as_told(received: [u8], before: PoolReader, after: PoolReader) {
+  require after.is_after_read(before, received)
+
+  spec now = after.counts
+  spec then = before.counts
+
+  claim match before.inspect(received) {
+    :good(needed, place) => now.good == then.good + 1
+      and after.good_strands().last() is some(strand)
+      and strand.needed == needed
+      and strand.place == place
+    :foreign => now.foreign == then.foreign + 1
+    :unreadable => now.unreadable == then.unreadable + 1
+  }
+
+  claim now.good + now.foreign + now.unreadable == then.good + then.foreign + then.unreadable + 1
+}
+
 proof fn the_root_is_that_block(code: Code, received: [u8], block: [u8], repeats: Int) {
   require code.is_block(block),
     code.is_block(code.root(received)),
