@@ -89,6 +89,7 @@ fn main() {
 | `add(received)`, or `push(letters)` and then `finish()` | Takes one read. No read stops the reading. |
 | `counts` | Has the `good`, `foreign` and `unreadable` reads so far, the `repeats` removed from good ones, and how many good ones were `flipped`. |
 | `inspect(received)` | Says how a whole read would count, without counting it: `:good(needed, place)`, where `needed` is its N, `:foreign` or `:unreadable`. |
+| `disputed()` | Returns the places where good reads disagree about what the place holds, whatever their N, in rising order. |
 | `recover()` | Returns the `message`, and the `missing` places that had no good read, spares included. You can give more reads afterward. |
 
 `recover` fails with the first of these that applies:

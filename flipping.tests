@@ -229,5 +229,6 @@ test "flipping any reads changes no answer, and no count but that of flipped rea
   }
 
   expect answer(reader) == answer(one_sided)
+  expect reader.disputed() == one_sided.disputed()
   expect one_sided.counts.flipped == 0
 }

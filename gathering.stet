@@ -25,9 +25,10 @@ pub data Recovered { message: List<u8>, missing: List<Int> }
 pub type Gathering {
   pub readonly pool: u16,
   pub readonly share_size: Size,
-  needed: u16 = 0,                     // The N of the first strand.
+  needed: u16 = 0,  // The N of the first strand.
   shares: Map<u16, List<u8>> = Map(),  // The first share that was seen for each place.
-  has_conflict: Bool = false,
+  has_other_needed: Bool = false,  // Whether a later strand had another N.
+  disputed: Set<u16> = Set(),  // The places where a later strand had another share.
   pub readonly seen: ProofOnly<List<Strand>> = proof_only([]),  // Every strand that was added.
 }
   claim @share_size % 2 == 0, @share_size <= layout.max_data_size
@@ -38,12 +39,10 @@ pub type Gathering {
   claim every place: u16 { @shares.has(place) == has_place(@seen, place) }
 
   claim if @seen.size > 0 { @needed == @seen[0].needed and @needed >= 1 }
-  claim if @has_conflict {
-    not all_agree(@seen)
-  } else {
-    every strand in @seen {
-      strand.needed == @needed and @shares.get(strand.place) == strand.share
-    }
+  claim @has_other_needed == any strand in @seen { strand.needed != @needed }
+  claim every place: u16 { @disputed.has(place) == is_disputed(@seen, place) }
+  claim every strand in @seen {
+    @disputed.has(strand.place) or @shares.get(strand.place) == strand.share
   }
 
 pub spec fn has_place(strands: [Strand], place: Int) -> Bool {
@@ -57,6 +56,13 @@ pub spec fn count_places(strands: [Strand]) -> Int {
   last = strands.last() else return 0
   earlier = strands[..strands.size - 1]
   count_places(earlier) + if has_place(earlier, last.place) { 0 } else { 1 }
+}
+
+// Whether two of them disagree about what this place holds, whatever their N.
+pub spec fn is_disputed(strands: [Strand], place: Int) -> Bool {
+  any a in strands {
+    any b in strands { a.place == place and b.place == place and a.share != b.share }
+  }
 }
 
 // Whether no two disagree about N, or about what a place holds.
@@ -81,10 +87,13 @@ pub spec fn are_enough(strands: [Strand]) -> Bool {
   strands.size > 0 and all_agree(strands) and count_places(strands) >= strands[0].needed
 }
 
+pub spec fn are_rising(places: [Int]) -> Bool {
+  every at in 1..places.size { places[at - 1] < places[at] }
+}
+
 // Whether the places are in rising order, and none of the strands has one.
 pub spec fn are_unread(places: [Int], strands: [Strand]) -> Bool {
-  (every at in 1..places.size { places[at - 1] < places[at] })
-    and every place in places { not has_place(strands, place) }
+  are_rising(places) and every place in places { not has_place(strands, place) }
 }
 
 pub fn Gathering.new(pool: u16, share_size: Size) -> Gathering {
@@ -104,11 +113,19 @@ pub fn Gathering.add(edit self, take strand: Strand) {
 
   @seen = proof_only(@seen + [strand])
   if @shares.is_empty() { @needed = strand.needed }
-  if strand.needed != @needed { @has_conflict = true }
+  if strand.needed != @needed { @has_other_needed = true }
   match @shares.get(strand.place) {
-    some(share) => if share != strand.share { @has_conflict = true }
+    some(share) => if share != strand.share { @disputed.add(strand.place) }
     none => @shares[strand.place] = strand.share
   }
+}
+
+pub fn Gathering.disputed_places(self) -> List<Int> {
+  claim are_rising(result), every place: Int { result.has(place) == is_disputed(@seen, place) }
+  claim never panics
+  claim terminates
+
+  @disputed.keys().sorted().map(place => Int(place))
 }
 
 pub fn Gathering.recover(self) -> Recovered fails NoMessage {
@@ -118,7 +135,7 @@ pub fn Gathering.recover(self) -> Recovered fails NoMessage {
   claim terminates
 
   if @shares.is_empty() { fail :nothing_found }
-  if @has_conflict { fail :mixed }
+  if @has_other_needed or not @disputed.is_empty() { fail :mixed }
   if @shares.size < @needed { fail :too_few(@needed - @shares.size) }
 
   // Taking the lowest places makes the answer the same for any order of reads.

@@ -213,6 +213,19 @@ pub fn PoolReader.inspect(self, received: [u8]) -> ReadKind {
   }
 }
 
+// Returns the places where good reads disagree about what the place holds, in rising order.
+pub fn PoolReader.disputed(self) -> List<Int> {
+  claim gathering.are_rising(result)
+  claim every place: Int {
+    result.has(place) == gathering.is_disputed(@good_strands(), place)
+  }
+
+  claim never panics
+  claim terminates
+
+  @gathered.disputed_places()
+}
+
 // Returns the message, as far as the reads so far can tell. More can be given afterward.
 pub fn PoolReader.recover(self) -> Recovered fails NoMessage {
   spec strands = @good_strands()

@@ -226,6 +226,10 @@ const rivals: List<Text> = ["abcdef", "ghijkl", "m"]
 
 data Origin { rival: Size, place: Int }
 
+fn plain_disputed(origins: [Origin]) -> List<Int> {
+  [0, 1, 2, 3, 4].filter(place => Set.of(origins).count(origin => origin.place == place) > 1)
+}
+
 // The ticket's list of answers, worked out from where each read came from.
 fn plain_answer(origins: [Origin]) -> Recovered fails NoMessage {
   first = origins.first() else fail :nothing_found
@@ -252,6 +256,7 @@ test "every four reads of three messages with one pool number get the plain answ
     origins = order.map(choice => Origin { rival: choice / 5, place: choice % 5 })
     var reader = PoolReader.new(code, 7)
     for origin in origins { reader.add(pools[origin.rival][origin.place]) }
+    expect reader.disputed() == plain_disputed(origins)
     wanted = plain_answer(origins) catch reason {
       expect reader.recover() fails reason
       continue

@@ -3,7 +3,7 @@
 
 import random
 import ./plain
-import ./stutter { Code, PoolReader, ReadCounts, ReadKind }
+import ./stutter { Code, PoolReader, ReadCounts, ReadKind, Recovered }
 
 fn dna() -> Code { Code.new("ACGT", 3, 150) }
 
@@ -15,6 +15,14 @@ fn random_message(seed: Int) -> List<u8> {
 fn our_message() -> List<u8> { random_message(1) }
 
 fn our_strands() -> List<List<u8>> { dna().encode_pool(our_message(), 7, 5) }
+
+fn other_strands() -> List<List<u8>> { dna().encode_pool(random_message(2), 7, 5) }
+
+fn reader_of(reads: [List<u8>]) -> PoolReader {
+  var reader = PoolReader.new(dna(), 7)
+  for received in reads { reader.add(received) }
+  reader
+}
 
 test "asking about reads counts none of them, and doesn't disturb one that's in pieces" {
   ours = our_strands()
@@ -40,4 +48,46 @@ test "asking about reads counts none of them, and doesn't disturb one that's in 
   reader.push(ours[0][75..])
   reader.finish()
   expect reader.counts == ReadCounts { good: 1 }
+}
+
+test "one read of another size of message is found by its N" {
+  ours = our_strands()
+  hi = dna().encode_pool("Hi", 7, 0)
+  copies = ours.flat_map(strand => List.filled(30, strand))
+  reads = each(hi + copies, copies + hi)
+  reader = reader_of(reads)
+  expect reader.recover() fails :mixed
+  expect reader.counts == ReadCounts { good: 1321 }
+  expect reader.disputed() == [0]
+  expect reader.inspect(hi[0]) == :good(1, 0)
+  expect reader.inspect(ours[0]) == :good(39, 0)
+
+  sorted = reader_of(reads.filter(received => reader.inspect(received) is :good(39, _)))
+  expect sorted.recover() == Recovered { message: our_message(), missing: [] }
+  expect sorted.disputed() == []
+
+  apart = reader_of(hi + ours[1..])
+  expect apart.recover() fails :mixed
+  expect apart.disputed() == []
+}
+
+test "reads of a message of the same size are found by their disputed places" {
+  other = other_strands()
+  in_order = our_strands() + [other[41], other[10], other[10]]
+  reads = each(in_order, in_order.reversed())
+  reader = reader_of(reads)
+  expect reader.recover() fails :mixed
+  expect reader.disputed() == [10, 41]
+
+  sorted = reader_of(reads.filter(received => reader.inspect(received) is not :good(_, 10 | 41)))
+  expect sorted.recover() == Recovered { message: our_message(), missing: [10, 41] }
+}
+
+test "a place isn't disputed if its reads differ only in their N" {
+  short = dna().encode_pool(List.filled(100, u8(1)), 7, 0)
+  long = dna().encode_pool(List.filled(200, u8(1)), 7, 0)
+  reader = reader_of([short[1], long[1]])
+  expect reader.recover() fails :mixed
+  expect reader.disputed() == []
+  expect reader_of(short + long).disputed() == [0, 4]
 }

@@ -65,6 +65,7 @@ fn main() {
   good = strands.size - 5 + rounds + 2
   counts = ReadCounts { good, foreign: rounds, unreadable: 2 * rounds + 1, repeats: 110_000_000 }
   if reader.counts != counts or rival_reader.counts.good != rounds { panic("the counts are wrong") }
+  if rival_reader.disputed() != [0] { panic("the disputed places are wrong") }
   two_sided_counts = ReadCounts {
     ..counts,
     good: rounds + 2,
