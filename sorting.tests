@@ -91,3 +91,9 @@ test "a place isn't disputed if its reads differ only in their N" {
   expect reader.disputed() == []
   expect reader_of(short + long).disputed() == [0, 4]
 }
+
+test "a place that only another message's strand was read for is missing" {
+  (ours, other) = (our_strands(), other_strands())
+  expect reader_of(ours[..39] + other[39..]).recover().missing == [39, 40, 41, 42, 43]
+  expect reader_of(ours[..40] + [ours[43], other[41]]).recover().missing == [40, 41, 42]
+}
