@@ -244,7 +244,7 @@ fn plain_answer(origins: [Origin]) -> Recovered fails NoMessage {
   if different.size < wanted { fail :too_few(wanted - different.size) }
   rival = different[0].rival
   if different[..wanted].any(origin => origin.rival != rival) { fail :mixed }
-  missing = [0, 1, 2, 3, 4].filter(place => not origins.any(origin => origin.place == place))
+  missing = [0, 1, 2, 3, 4].filter(place => not origins.has(Origin { rival, place }))
   Recovered { message: copy rivals[rival].bytes, missing }
 }
 

@@ -97,3 +97,46 @@ test "a place that only another message's strand was read for is missing" {
   expect reader_of(ours[..39] + other[39..]).recover().missing == [39, 40, 41, 42, 43]
   expect reader_of(ours[..40] + [ours[43], other[41]]).recover().missing == [40, 41, 42]
 }
+
+// Pools with one number and the same N. Their messages are the same or differ in one byte, so they
+// have some strands in common, and each has its own count of spares.
+fn rival_pools(code: Code, edit rng: random.Rng) -> List<(List<u8>, List<List<u8>>)> {
+  first = rng.bytes(rng.between(1, 40))
+  var pools = List<(List<u8>, List<List<u8>>)>()
+  for spares in rng.sample(List.filled_by(20, count => count), 3) {
+    var message = copy first
+    if rng.chance(0.5) { message[rng.below(message.size)] ^= 1 }
+    pools.push((message, code.encode_pool(message, 7, spares)))
+  }
+
+  pools
+}
+
+test "each place of a message is missing or had a read of that very strand, and never both" (
+  seed: u64,
+) {
+  var rng = random.new(seed)
+  code = Code.new("ACGT", 3, rng.between(65, 90))
+  pools = rival_pools(code, edit rng)
+  (message, ours) = pools[0]
+
+  // The N lowest reads are ours, and each place above them is unread or from any of the pools.
+  needed = code.encode_pool(message, 7, 0).size
+  lowest = rng.sample(List.filled_by(ours.size, place => place), needed).sorted()
+  var reads = lowest.map(place => ours[place])
+  for place in lowest[needed - 1] + 1..needed + 20 {
+    strand = pools[rng.below(3)].1.get(place) else continue
+    for _ in 0..rng.below(3) { reads.push(strand) }
+  }
+
+  rng.shuffle(edit reads)
+  var reader = PoolReader.new(code, 7)
+  for received in reads {
+    reader.add(plain.stutter(received, 3, rng.below(3), edit rng))
+  }
+
+  recovered = reader.recover()
+  expect recovered.message == message
+  expect recovered.missing
+    == List.filled_by(ours.size, place => place).filter(place => not reads.has(ours[place]))
+}
