@@ -22,6 +22,8 @@ None.
     but that of flipped reads.
 11. Without partners, a read is only ever taken as it stands, and none counts as flipped.
 12. What I'm told about a read is just how it would count, and asking changes nothing.
+13. When I get a message, each of its places is either listed as missing, or had a good read of that
+    very strand, and never both.
 
 ## Other rules that a user would notice
 - Stored blocks depend on the numbering, so it must not change. Blocks are in dictionary order of
@@ -42,8 +44,7 @@ None.
   reader is refused for the first two, and then for bad partners. An empty list of partners is bad,
   and isn't the same as giving none.
 - The message comes from the N lowest places read. If a pool number was used twice, and the other
-  message's strands were only read at higher places, the message is still given, and those places
-  aren't listed as missing.
+  message's strands were only read at higher places, the message is still given.
 - A message that's stored again with another count of spares is another message, so the two can be
   reported as mixed.
 - With partners, good from either side comes ahead of foreign, and foreign from either side ahead of

@@ -90,7 +90,7 @@ fn main() {
 | `counts` | Has the `good`, `foreign` and `unreadable` reads so far, the `repeats` removed from good ones, and how many good ones were `flipped`. |
 | `inspect(received)` | Says how a whole read would count, without counting it: `:good(needed, place)`, where `needed` is its N, `:foreign` or `:unreadable`. |
 | `disputed()` | Returns the places where good reads disagree about what the place holds, whatever their N, in rising order. |
-| `recover()` | Returns the `message`, and the `missing` places that had no good read, spares included. You can give more reads afterward. |
+| `recover()` | Returns the `message`, and the `missing` places that had no good read of that very message, spares included. You can give more reads afterward. |
 
 `recover` fails with the first of these that applies:
 1. `:nothing_found`, if no read was good.
@@ -224,7 +224,7 @@ Proved of pools:
 - **The first three failures of `recover` come whenever they apply,** and the count of strands still
   needed is exact. If none applies, it returns a message or fails with `:mixed`. Which of those it
   does is only tested.
-- The missing places are in rising order, and none of them had a good read.
+- The missing places are in rising order. Which ones they are is only tested.
 
 Proved of both: **every call that makes a code, encodes, decodes or reads a pool comes to an end,
 and no input makes it panic,** apart from the limits below.

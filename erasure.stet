@@ -22,20 +22,41 @@ pub fn first_shares(count: u16, known: [Share], share_size: Size) -> List<u8> {
   claim never panics
   claim terminates
 
-  var highest = count - 1
+  var shares = List.filled(count * share_size, u8(0)), is_known = List.filled(count, false)
+  for share in known {
+    if share.place >= count { continue }
+    is_known[share.place] = true
+    shares.chunk(share.place, share_size).copy_from(share.bytes)
+  }
+
+  unknown = List.filled_by(count, place => u16(place)).filter(place => not is_known[place])
+  found = other_shares(unknown, known, share_size)
+  for at, place in unknown {
+    shares.chunk(place, share_size).copy_from(found.chunk(at, share_size))
+  }
+
+  shares
+}
+
+// Returns the shares of these places, end to end. None of them may be among the known ones.
+pub fn other_shares(places: [u16], known: [Share], share_size: Size) -> List<u8> {
+  require share_size % 2 == 0, every share in known { share.bytes.size == share_size }
+  require places.size <= 1 << 16, share_size <= 1 << 30
+
+  claim result.size == places.size * share_size
+  claim never panics
+  claim terminates
+
+  var highest = places.max() else return []
   for share in known { highest = max(highest, share.place) }
   levels = highest.bit_width()
 
-  var shares = List.filled(count * share_size, u8(0)), is_known = List.filled(1 << levels, false)
-  for share in known {
-    is_known[share.place] = true
-    if share.place < count { shares.chunk(share.place, share_size).copy_from(share.bytes) }
-  }
-
-  if not is_known[..count].has(false) { return shares }
+  var is_known = List.filled(1 << levels, false)
+  for share in known { is_known[share.place] = true }
 
   // Going a column at a time keeps the memory small, however high the places are.
   locator = locator_logs(is_known, levels)
+  var shares = List.filled(places.size * share_size, u8(0))
   var column = List.filled(1 << levels, u16(0))
   for index in 0..share_size / 2 {
     column.fill(0)
@@ -44,10 +65,9 @@ pub fn first_shares(count: u16, known: [Share], share_size: Size) -> List<u8> {
     }
 
     polynomial.differentiate(edit column, levels)
-    for place in 0..count {
-      if is_known[place] { continue }
+    for at, place in places {
       element = field.scale(column[place], field.negate(locator[place]))
-      shares.chunk(place, share_size).store_le16(2 * index, element)
+      shares.chunk(at, share_size).store_le16(2 * index, element)
     }
   }
 

@@ -17,6 +17,15 @@ test "the shares are those of Lagrange's formula, whichever places are known" (s
     == first_places(count).flat_map(place => plain.share_at(u16(place), known))
 }
 
+test "other shares follow that formula too, in the order that they're asked for" (seed: u64) {
+  var rng = random.new(seed)
+  places = rng.sample(first_places([12, 40, 1000][rng.below(3)]), 12).map(place => u16(place))
+  needed = rng.between(1, 12)
+  known = places[..needed].map(place => (place, rng.bytes(4)))
+  expect other_shares(places[needed..], known.map(((place, bytes)) => Share { place, bytes }), 4)
+    == places[needed..].flat_map(place => plain.share_at(place, known))
+}
+
 test "every choice of N shares out of nine gives all nine" {
   var rng = random.new(1)
   for choice in 1..1 << 9 {

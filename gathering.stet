@@ -19,7 +19,7 @@ NoMessage is Shown {
   }
 }
 
-// `missing` has the places that had no good read, spares included, in rising order.
+// `missing` has the places that had no good read of this message, spares included, in rising order.
 pub data Recovered { message: List<u8>, missing: List<Int> }
 
 pub type Gathering {
@@ -91,11 +91,6 @@ pub spec fn are_rising(places: [Int]) -> Bool {
   every at in 1..places.size { places[at - 1] < places[at] }
 }
 
-// Whether the places are in rising order, and none of the strands has one.
-pub spec fn are_unread(places: [Int], strands: [Strand]) -> Bool {
-  are_rising(places) and every place in places { not has_place(strands, place) }
-}
-
 pub fn Gathering.new(pool: u16, share_size: Size) -> Gathering {
   proved require share_size % 2 == 0, share_size <= layout.max_data_size
 
@@ -130,7 +125,7 @@ pub fn Gathering.disputed_places(self) -> List<Int> {
 
 pub fn Gathering.recover(self) -> Recovered fails NoMessage {
   claim if fails reason { is_refusal(reason, @seen) }
-  claim if succeeds { are_enough(@seen) and are_unread(result.missing, @seen) }
+  claim if succeeds { are_enough(@seen) and are_rising(result.missing) }
   claim never panics
   claim terminates
 
@@ -143,17 +138,34 @@ pub fn Gathering.recover(self) -> Recovered fails NoMessage {
   known = places[..@needed].map(place => Share { place, bytes: @shares[place] })
   body = erasure.first_shares(@needed, known, @share_size)
   contents = layout.unwrap(@pool, body) else fail :mixed
-  Recovered { message: contents.message, missing: @missing_places(contents.strand_count) }
+  own = @own_places(known, places[@needed..], contents.strand_count)
+  Recovered { message: contents.message, missing: missing_places(own, contents.strand_count) }
 }
 
-fn Gathering.missing_places(self, strand_count: u16) -> List<Int> {
-  claim are_unread(result, @seen), every place in result { 0 <= place < strand_count }
-  claim every place in 0..strand_count { has_place(@seen, place) or result.has(place) }
+// Returns the places that had a read of this very message. It came from the `known` shares, so only
+// those at the `higher` places have to be worked out and compared.
+fn Gathering.own_places(self, known: [Share], higher: [u16], strand_count: u16) -> Set<u16> {
+  var own = Set.of(known.map(share => share.place).filter(place => place < strand_count))
+  spares = higher.filter(place => place < strand_count)
+  wanted = erasure.other_shares(spares, known, @share_size)
+  for at, place in spares {
+    if @shares[place] == wanted.chunk(at, @share_size) { own.add(place) }
+  }
+
+  own
+}
+
+fn missing_places(own: Set<u16>, strand_count: u16) -> List<Int> {
+  claim are_rising(result)
+  claim every place: Int {
+    result.has(place) == (0 <= place < strand_count and not own.has(u16(place)))
+  }
+
   claim never panics
 
   var missing = List<Int>()
   for place in 0..strand_count {
-    if not @shares.has(u16(place)) { missing.push(place) }
+    if not own.has(u16(place)) { missing.push(place) }
   }
 
   missing

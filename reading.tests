@@ -107,7 +107,7 @@ test "the message comes from the lowest places, whatever order they were read in
   is_reversed = each(false, true)
   above = ours[1..=needed] + [other[needed + 4]]
   expect reader_of(if is_reversed { above.reversed() } else { above }).recover()
-    == Recovered { message, missing: [0, needed + 1, needed + 2, needed + 3] }
+    == Recovered { message, missing: [0, needed + 1, needed + 2, needed + 3, needed + 4] }
   below = [other[0]] + ours[1..]
   expect reader_of(if is_reversed { below.reversed() } else { below }).recover() fails :mixed
 }
