@@ -77,7 +77,7 @@ fn main() {
 
   recovered = reader.recover()
   Console.print(recovered.message.utf8_lossy())
-  Console.print("Make places {recovered.missing} again.")  // They're 0 and 2.
+  Console.print("Missing {recovered.missing}, stray {recovered.stray}")  // 0 and 2, and none.
   Console.print("{reader.counts.good} good, {reader.counts.unreadable} unreadable")  // 3 and 1.
 }
 ```
@@ -90,7 +90,7 @@ fn main() {
 | `counts` | Has the `good`, `foreign` and `unreadable` reads so far, the `repeats` removed from good ones, and how many good ones were `flipped`. |
 | `inspect(received)` | Says how a whole read would count, without counting it: `:good(needed, place)`, where `needed` is its N, `:foreign` or `:unreadable`. |
 | `disputed()` | Returns the places where good reads disagree about what the place holds, whatever their N, in rising order. |
-| `recover()` | Returns the `message`, and the `missing` places that had no good read of that very message, spares included. You can give more reads afterward. |
+| `recover()` | Returns the `message`, its `missing` places and the `stray` ones, in rising order. A place is missing unless it had a good read of that very message, spares included. It's stray if a good read there isn't a strand of the message, even past its last place. You can give more reads afterward. |
 
 `recover` fails with the first of these that applies:
 1. `:nothing_found`, if no read was good.
@@ -101,6 +101,8 @@ fn main() {
 A pool is refused if its blocks hold under 16 bytes, its number isn't from 0 to 65,535, its count of
 spares is negative, or it would have over 65,535 strands. Give each message in a tube its own
 number. To have missing places made again, pass the same number and count of spares as before.
+**But don't make a stray place again for the same tube.** The stray strand is still in there, so
+that leaves the place disputed. Store the message under a new pool number instead.
 
 Labels and checks take 10 or 11 bytes of each block, and 11 more for the message. So 150 letters of
 DNA carry 26 bytes, and a pool of those holds up to 1.7 MB. [FORMAT.md](FORMAT.md) has the exact

@@ -19,8 +19,12 @@ NoMessage is Shown {
   }
 }
 
-// `missing` has the places that had no good read of this message, spares included, in rising order.
-pub data Recovered { message: List<u8>, missing: List<Int> }
+// Both lists of places are in rising order.
+pub data Recovered {
+  message: List<u8>,
+  missing: List<Int>,     // Its places that had no good read of this message, spares included.
+  stray: List<Int> = [],  // Where a good read isn't one of its strands, even past its last place.
+}
 
 pub type Gathering {
   pub readonly pool: u16,
@@ -91,6 +95,15 @@ pub spec fn are_rising(places: [Int]) -> Bool {
   every at in 1..places.size { places[at - 1] < places[at] }
 }
 
+// Whether both lists rise, each stray place had a strand, and a missing one only had a stray strand
+// if any. Which strands are the message's isn't said here.
+pub spec fn lists_fit(recovered: Recovered, strands: [Strand]) -> Bool {
+  are_rising(recovered.missing)
+    and are_rising(recovered.stray)
+    and (every place in recovered.stray { has_place(strands, place) })
+    and every place in recovered.missing { has_place(strands, place) == recovered.stray.has(place) }
+}
+
 pub fn Gathering.new(pool: u16, share_size: Size) -> Gathering {
   proved require share_size % 2 == 0, share_size <= layout.max_data_size
 
@@ -125,7 +138,7 @@ pub fn Gathering.disputed_places(self) -> List<Int> {
 
 pub fn Gathering.recover(self) -> Recovered fails NoMessage {
   claim if fails reason { is_refusal(reason, @seen) }
-  claim if succeeds { are_enough(@seen) and are_rising(result.missing) }
+  claim if succeeds { are_enough(@seen) and lists_fit(result, @seen) }
   claim never panics
   claim terminates
 
@@ -139,7 +152,11 @@ pub fn Gathering.recover(self) -> Recovered fails NoMessage {
   body = erasure.first_shares(@needed, known, @share_size)
   contents = layout.unwrap(@pool, body) else fail :mixed
   own = @own_places(known, places[@needed..], contents.strand_count)
-  Recovered { message: contents.message, missing: missing_places(own, contents.strand_count) }
+  Recovered {
+    message: contents.message,
+    missing: missing_places(own, contents.strand_count),
+    stray: places.filter(place => not own.has(place)).map(place => Int(place)),
+  }
 }
 
 // Returns the places that had a read of this very message. It came from the `known` shares, so only

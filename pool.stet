@@ -232,7 +232,7 @@ pub fn PoolReader.recover(self) -> Recovered fails NoMessage {
 
   claim if fails reason { gathering.is_refusal(reason, strands) }
   claim if succeeds {
-    gathering.are_enough(strands) and gathering.are_rising(result.missing)
+    gathering.are_enough(strands) and gathering.lists_fit(result, strands)
   }
 
   claim never panics

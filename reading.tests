@@ -106,8 +106,9 @@ test "the message comes from the lowest places, whatever order they were read in
   other = dna().encode_pool(random_message(2), 7, 5)
   is_reversed = each(false, true)
   above = ours[1..=needed] + [other[needed + 4]]
+  missing = [0, needed + 1, needed + 2, needed + 3, needed + 4].list()
   expect reader_of(if is_reversed { above.reversed() } else { above }).recover()
-    == Recovered { message, missing: [0, needed + 1, needed + 2, needed + 3, needed + 4] }
+    == Recovered { message, missing, stray: [needed + 4] }
   below = [other[0]] + ours[1..]
   expect reader_of(if is_reversed { below.reversed() } else { below }).recover() fails :mixed
 }
@@ -245,7 +246,8 @@ fn plain_answer(origins: [Origin]) -> Recovered fails NoMessage {
   rival = different[0].rival
   if different[..wanted].any(origin => origin.rival != rival) { fail :mixed }
   missing = [0, 1, 2, 3, 4].filter(place => not origins.has(Origin { rival, place }))
-  Recovered { message: copy rivals[rival].bytes, missing }
+  stray = different.filter(origin => origin.rival != rival).map(origin => origin.place)
+  Recovered { message: copy rivals[rival].bytes, missing, stray }
 }
 
 test "every four reads of three messages with one pool number get the plain answer" {

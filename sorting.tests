@@ -2,6 +2,7 @@
 // each is 1,000 random bytes, as pool 7 with 5 spares, so it has 44 strands and needs 39.
 
 import random
+import ./layout { Strand }
 import ./plain
 import ./stutter { Code, PoolReader, ReadCounts, ReadKind, Recovered }
 
@@ -92,10 +93,36 @@ test "a place isn't disputed if its reads differ only in their N" {
   expect reader_of(short + long).disputed() == [0, 4]
 }
 
-test "a place that only another message's strand was read for is missing" {
+test "a place that only another message's strand was read for is missing and stray" {
   (ours, other) = (our_strands(), other_strands())
-  expect reader_of(ours[..39] + other[39..]).recover().missing == [39, 40, 41, 42, 43]
-  expect reader_of(ours[..40] + [ours[43], other[41]]).recover().missing == [40, 41, 42]
+  reader = reader_of(ours[..39] + other[39..])
+  spares = [39, 40, 41, 42, 43].list()
+  expect reader.recover() == Recovered { message: our_message(), missing: spares, stray: spares }
+  expect reader.disputed() == []
+  expect reader_of(ours[..40] + [ours[43], other[41]]).recover()
+    == Recovered { message: our_message(), missing: [40, 41, 42], stray: [41] }
+}
+
+test "a strand past the message's last place is stray, but not missing" {
+  added = dna().encode_pool(our_message(), 7, 10)[44..].list()
+  expect reader_of(our_strands() + added).recover()
+    == Recovered { message: our_message(), missing: [], stray: [44, 45, 46, 47, 48] }
+}
+
+// Returns a strand of the empty message, whose N is 1, with any count of strands in its body. Only
+// a forger could make one whose place isn't below that count.
+fn forged_strand(strand_count: u16, place: u16) -> List<u8> {
+  share = layout.wrap(7, strand_count, [], layout.share_size(dna().data_size))
+  dna().encode_block(layout.pack(Strand { pool: 7, needed: 1, place, share }, dna().data_size))
+}
+
+test "a strand past the last place is stray even if it fits the message, or gave it" {
+  expect reader_of([forged_strand(2, 1), forged_strand(2, 2)]).recover()
+    == Recovered { message: [], missing: [0], stray: [2] }
+  expect reader_of([forged_strand(2, 65_534)]).recover()
+    == Recovered { message: [], missing: [0, 1], stray: [65_534] }
+  expect reader_of([forged_strand(0, 0)]).recover()
+    == Recovered { message: [], missing: [], stray: [0] }
 }
 
 // Pools with one number and the same N. Their messages are the same or differ in one byte, so they
@@ -123,10 +150,12 @@ test "each place of a message is missing or had a read of that very strand, and 
   // The N lowest reads are ours, and each place above them is unread or from any of the pools.
   needed = code.encode_pool(message, 7, 0).size
   lowest = rng.sample(List.filled_by(ours.size, place => place), needed).sorted()
-  var reads = lowest.map(place => ours[place])
+  var reads = lowest.map(place => ours[place]), stray = List<Int>()
   for place in lowest[needed - 1] + 1..needed + 20 {
     strand = pools[rng.below(3)].1.get(place) else continue
-    for _ in 0..rng.below(3) { reads.push(strand) }
+    if rng.chance(0.3) { continue }
+    for _ in 0..rng.between(1, 2) { reads.push(strand) }
+    if not ours.has(strand) { stray.push(place) }
   }
 
   rng.shuffle(edit reads)
@@ -137,6 +166,7 @@ test "each place of a message is missing or had a read of that very strand, and 
 
   recovered = reader.recover()
   expect recovered.message == message
+  expect recovered.stray == stray
   expect recovered.missing
     == List.filled_by(ours.size, place => place).filter(place => not reads.has(ours[place]))
 }
