@@ -170,3 +170,20 @@ test "each place of a message is missing or had a read of that very strand, and 
   expect recovered.missing
     == List.filled_by(ours.size, place => place).filter(place => not reads.has(ours[place]))
 }
+
+test "an answer that one more read can cure isn't mixed" {
+  (ours, other) = (our_strands(), other_strands())
+  var reader = reader_of(ours[..38] + [other[43]])
+  _ = reader.recover() catch reason { expect reason is not :mixed }
+  expect reader.disputed() == []
+
+  reader.add(ours[39])
+  expect reader.recover()
+    == Recovered { message: our_message(), missing: [38, 40, 41, 42, 43], stray: [43] }
+
+  reader.add(ours[43])
+  expect reader.recover() fails :mixed
+  expect reader.disputed() == [43]
+  for strand in ours { reader.add(strand) }
+  expect reader.recover() fails :mixed
+}
