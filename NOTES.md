@@ -24,6 +24,7 @@ None.
 12. What I'm told about a read is just how it would count, and asking changes nothing.
 13. When I get a message, each of its places is either listed as missing, or had a good read of that
     very strand, and never both.
+14. Once the answer is mixed, no further read changes it.
 
 ## Other rules that a user would notice
 - Stored blocks depend on the numbering, so it must not change. Blocks are in dictionary order of

@@ -265,6 +265,13 @@ pub proof fn a_read_counts_as_told(received: [u8], before: PoolReader, after: Po
   claim now.good + now.foreign + now.unreadable == then.good + then.foreign + then.unreadable + 1
 }
 
+// Rule 14: once the answer is mixed, no further read changes it.
+pub proof fn mixed_is_final(received: [u8], before: PoolReader, after: PoolReader) {
+  require after.is_after_read(before, received)
+
+  claim if before.recover() fails :mixed { after.recover() fails :mixed }
+}
+
 proof fn the_root_is_that_block(code: Code, received: [u8], block: [u8], repeats: Int) {
   require code.is_block(block),
     code.is_block(code.root(received)),
