@@ -70,7 +70,7 @@ The shares of places 0 to N - 1, end to end, are the *body*. For a message of L 
 | 0 to W - 1 | Zeros, to make N × W bytes. |
 
 So the message ends just before the last byte that isn't 0. If the hash is wrong, or that byte isn't
-a 0x80 after the first ten, the strands were mixed.
+a 0x80 after the first ten, the strands weren't all of one message.
 
 ## The spares
 These are a Reed-Solomon code over GF(2^16). An element of that field is a 16-bit number, whose bit

@@ -47,12 +47,14 @@ None.
 - The message comes from the N lowest places read. If a pool number was used twice, and the other
   message's strands were only read at higher places, the message is still given.
 - A message that's stored again with another count of spares is another message, so the two can be
-  reported as mixed.
+  mixed, or fail the check of the whole. A strand that both have counts for either.
 - With partners, good from either side comes ahead of foreign, and foreign from either side ahead of
   unreadable. A read that's good from both sides is taken as it stands, so it isn't flipped.
 - A place is disputed if its good reads have different shares, and their N plays no part. So two
   reads of one place with the same share and different Ns are mixed, but the place isn't disputed.
-- Once good reads have disagreed, a reader always answers "mixed", but it goes on counting.
+- A reader whose answer is mixed goes on counting reads, and finding disputed places.
+- A failed check of the whole says that more reads may help even if places 0 to N - 1 have all been
+  read. Then they can only help by showing which places are disputed.
 - A read that's given in pieces counts for nothing until it's finished. Whole reads and questions in
   the meantime don't disturb it.
 - A block with the right check but an impossible label, an N of 0 or a place of 65,535, is

@@ -94,9 +94,12 @@ fn main() {
 
 `recover` fails with the first of these that applies:
 1. `:nothing_found`, if no read was good.
-2. `:mixed`, if good reads disagree about N or about what one place holds.
+2. `:mixed`, if good reads disagree about N or about what one place holds. No further read can
+   cure that.
 3. `:too_few(more_needed)`, with how many more different strands it takes.
-4. `:mixed`, if what it recovers from the N lowest places fails the check of the whole message.
+4. `:failed_check`, if what it recovers from the N lowest places fails the check of the whole
+   message. The strands aren't all of one message, but more reads may help: one of a lower place
+   can push a stray strand out of the N lowest, and one of the same place shows it up as disputed.
 
 A pool is refused if its blocks hold under 16 bytes, its number isn't from 0 to 65,535, its count of
 spares is negative, or it would have over 65,535 strands. Give each message in a tube its own
@@ -114,7 +117,7 @@ layout.
 - A wrong message passes the check of the whole about once in 2^64.
 
 So only by chance do you get a message that wasn't stored under that pool number. A damaged read
-that does pass is taken for a strand, and can make the answer `:mixed`. Recovery from any N strands,
+that does pass is taken for a strand, and can make the answer `:mixed` or `:failed_check`. Recovery from any N strands,
 with any repeats, doesn't rest on chance unless they're flipped. The checks have no key, so they
 won't stop someone who forges strands on purpose.
 
@@ -224,7 +227,7 @@ Proved of pools:
 - **A reader keeps one strand's data for each place that had a good read,** however many copies it
   had, and `push` never allocates.
 - **The first three failures of `recover` come whenever they apply,** and the count of strands still
-  needed is exact. If none applies, it returns a message or fails with `:mixed`. Which of those it
+  needed is exact. If none applies, it returns a message or fails with `:failed_check`. Which of those it
   does is only tested.
 - The missing places are in rising order. Which ones they are is only tested.
 

@@ -6,8 +6,9 @@ import ./layout { Strand }
 // Why a pool's message can't be given.
 pub type NoMessage =
   | nothing_found  // No read was good.
-  | mixed  // The good reads aren't all of one message, as when a pool number was used twice.
+  | mixed  // Good reads disagree about N or about a place, which no further read can cure.
   | too_few(more_needed: Size)  // That many more different strands would be enough.
+  | failed_check  // The N lowest places aren't all of one message, but more reads may help.
 
 NoMessage is Shown {
   fn text(self) -> Text {
@@ -15,6 +16,8 @@ NoMessage is Shown {
       :nothing_found => "no strand of this pool was found"
       :mixed => "the strands with this pool number aren't all of one message"
       :too_few(more) => "the message needs {more.with_noun("more strand", "more strands")}"
+      :failed_check =>
+        "the strands with this pool number aren't all of one message, but more reads may help"
     }
   }
 }
@@ -84,7 +87,11 @@ pub spec fn is_refusal(reason: NoMessage, strands: [Strand]) -> Bool {
   if strands.size == 0 { return reason is :nothing_found }
   if not all_agree(strands) { return reason is :mixed }
   shortfall = strands[0].needed - count_places(strands)
-  if shortfall > 0 { reason is :too_few(more) and more == shortfall } else { reason is :mixed }
+  if shortfall > 0 {
+    reason is :too_few(more) and more == shortfall
+  } else {
+    reason is :failed_check
+  }
 }
 
 pub spec fn are_enough(strands: [Strand]) -> Bool {
@@ -150,7 +157,7 @@ pub fn Gathering.recover(self) -> Recovered fails NoMessage {
   places = @shares.keys().sorted()
   known = places[..@needed].map(place => Share { place, bytes: @shares[place] })
   body = erasure.first_shares(@needed, known, @share_size)
-  contents = layout.unwrap(@pool, body) else fail :mixed
+  contents = layout.unwrap(@pool, body) else fail :failed_check
   own = @own_places(known, places[@needed..], contents.strand_count)
   Recovered {
     message: contents.message,

@@ -74,10 +74,10 @@ test "the blocks of a plain message are unreadable" {
   expect reader_of(blocks).counts == ReadCounts { unreadable: blocks.size }
 }
 
-test "two messages with one pool number are mixed" {
+test "two messages with one pool number fail the check of the whole, or are mixed" {
   ours = dna().encode_pool(random_message(1), 7, 5)
   other = dna().encode_pool(random_message(2), 7, 5)
-  expect reader_of(ours[..20] + other[20..needed]).recover() fails :mixed
+  expect reader_of(ours[..20] + other[20..needed]).recover() fails :failed_check
   expect reader_of(ours + [other[10]]).recover() fails :mixed
   expect reader_of([other[10]] + ours).recover() fails :mixed
 }
@@ -86,7 +86,7 @@ test "a message that's stored again with another count of spares is another mess
   ours = dna().encode_pool(random_message(1), 7, 5)
   again = dna().encode_pool(random_message(1), 7, 6)
   expect reader_of(ours + again).recover() fails :mixed
-  expect reader_of(ours[..needed - 1] + [again[needed]]).recover() fails :mixed
+  expect reader_of(ours[..needed - 1] + [again[needed]]).recover() fails :failed_check
 }
 
 test "a disagreement comes ahead of too few, and the counting goes on" {
@@ -110,7 +110,7 @@ test "the message comes from the lowest places, whatever order they were read in
   expect reader_of(if is_reversed { above.reversed() } else { above }).recover()
     == Recovered { message, missing, stray: [needed + 4] }
   below = [other[0]] + ours[1..]
-  expect reader_of(if is_reversed { below.reversed() } else { below }).recover() fails :mixed
+  expect reader_of(if is_reversed { below.reversed() } else { below }).recover() fails :failed_check
 }
 
 test "any one strand gives the empty message" {
@@ -172,6 +172,8 @@ test "each answer without a message explains itself" {
   expect failure_text(() => reader_of(strands[6..]).recover()) == "the message needs 1 more strand"
   expect "{NoMessage.too_few(2)}" == "the message needs 2 more strands"
   expect "{NoMessage.mixed}" == "the strands with this pool number aren't all of one message"
+  expect "{NoMessage.failed_check}"
+    == "the strands with this pool number aren't all of one message, but more reads may help"
 }
 
 test "any N strands give the message, with any code, repeats and company" (
@@ -244,7 +246,7 @@ fn plain_answer(origins: [Origin]) -> Recovered fails NoMessage {
   different = Set.of(origins).keys().sorted_by(origin => origin.place)
   if different.size < wanted { fail :too_few(wanted - different.size) }
   rival = different[0].rival
-  if different[..wanted].any(origin => origin.rival != rival) { fail :mixed }
+  if different[..wanted].any(origin => origin.rival != rival) { fail :failed_check }
   missing = [0, 1, 2, 3, 4].filter(place => not origins.has(Origin { rival, place }))
   stray = different.filter(origin => origin.rival != rival).map(origin => origin.place)
   Recovered { message: copy rivals[rival].bytes, missing, stray }

@@ -109,6 +109,12 @@ test "a strand past the message's last place is stray, but not missing" {
     == Recovered { message: our_message(), missing: [], stray: [44, 45, 46, 47, 48] }
 }
 
+test "spares that were stored later don't make up for a lost strand" {
+  ours = our_strands()
+  added = dna().encode_pool(our_message(), 7, 10)[44..].list()
+  expect reader_of(ours[..5] + ours[6..39] + added).recover() fails :failed_check
+}
+
 // Returns a strand of the empty message, whose N is 1, with any count of strands in its body. Only
 // a forger could make one whose place isn't below that count.
 fn forged_strand(strand_count: u16, place: u16) -> List<u8> {
@@ -174,7 +180,7 @@ test "each place of a message is missing or had a read of that very strand, and 
 test "an answer that one more read can cure isn't mixed" {
   (ours, other) = (our_strands(), other_strands())
   var reader = reader_of(ours[..38] + [other[43]])
-  _ = reader.recover() catch reason { expect reason is not :mixed }
+  expect reader.recover() fails :failed_check
   expect reader.disputed() == []
 
   reader.add(ours[39])
