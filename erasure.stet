@@ -29,7 +29,11 @@ pub fn first_shares(count: u16, known: [Share], share_size: Size) -> List<u8> {
     shares.chunk(share.place, share_size).copy_from(share.bytes)
   }
 
-  unknown = List.filled_by(count, place => u16(place)).filter(place => not is_known[place])
+  var unknown = List<u16>()
+  for place in 0..count {
+    if not is_known[place] { unknown.push(u16(place)) }
+  }
+
   found = other_shares(unknown, known, share_size)
   for at, place in unknown {
     shares.chunk(place, share_size).copy_from(found.chunk(at, share_size))
@@ -48,7 +52,12 @@ pub fn other_shares(places: [u16], known: [Share], share_size: Size) -> List<u8>
   claim terminates
 
   var highest = places.max() else return []
-  for share in known { highest = max(highest, share.place) }
+  for share in known {
+    invariant every place in places { place <= highest }
+
+    highest = max(highest, share.place)
+  }
+
   levels = highest.bit_width()
 
   var is_known = List.filled(1 << levels, false)

@@ -155,6 +155,8 @@ pub fn Gathering.recover(self) -> Recovered fails NoMessage {
 
   // Taking the lowest places makes the answer the same for any order of reads.
   places = @shares.keys().sorted()
+  proof pigeonhole_in_range(@shares.keys(), place => Int(place), 0, 1 << 16)
+  prove every place in places { @shares.has(place) }
   known = places[..@needed].map(place => Share { place, bytes: @shares[place] })
   body = erasure.first_shares(@needed, known, @share_size)
   contents = layout.unwrap(@pool, body) else fail :failed_check
@@ -162,13 +164,26 @@ pub fn Gathering.recover(self) -> Recovered fails NoMessage {
   Recovered {
     message: contents.message,
     missing: missing_places(own, contents.strand_count),
-    stray: places.filter(place => not own.has(place)).map(place => Int(place)),
+    stray: stray_places(own, places),
   }
 }
 
 // Returns the places that had a read of this very message. It came from the `known` shares, so only
 // those at the `higher` places have to be worked out and compared.
 fn Gathering.own_places(self, known: [Share], higher: [u16], strand_count: u16) -> Set<u16> {
+  proved require every share in known {
+    @shares.has(share.place) and share.bytes.size == @share_size
+  }
+
+  proved require higher.size <= 1 << 16, every place in higher { @shares.has(place) }
+
+  claim every place: u16 {
+    if result.has(place) { @shares.has(place) and place < strand_count }
+  }
+
+  claim never panics
+  claim terminates
+
   var own = Set.of(known.map(share => share.place).filter(place => place < strand_count))
   spares = higher.filter(place => place < strand_count)
   wanted = erasure.other_shares(spares, known, @share_size)
@@ -193,4 +208,25 @@ fn missing_places(own: Set<u16>, strand_count: u16) -> List<Int> {
   }
 
   missing
+}
+
+fn stray_places(own: Set<u16>, places: [u16]) -> List<Int> {
+  proved require every at in 1..places.size { places[at - 1] < places[at] }
+
+  claim are_rising(result)
+  claim every place: Int {
+    result.has(place)
+      == any read_place in places { read_place == place and not own.has(read_place) }
+  }
+
+  claim never panics
+
+  var stray = List<Int>()
+  for at, place in places {
+    invariant are_rising(stray), if stray.last() is some(last) { at > 0 and last <= places[at - 1] }
+
+    if not own.has(place) { stray.push(place) }
+  }
+
+  stray
 }
