@@ -94,6 +94,13 @@ fn time_a_pool() {
   (storing, reading) = (stored - start, Clock.monotonic() - stored)
   Console.print("A megabyte's pool took {storing.ms()}ms to store, and {reading.ms()}ms to read.")
 
+  // With more than N places, the others have to be worked out too, to see whether they're stray.
+  var with_more = PoolReader.new(code, 7)
+  more_start = Clock.monotonic()
+  for strand in strands[2000..] { with_more.add(strand) }
+  if with_more.recover().message != message { panic("wrong answer") }
+  Console.print("With 2,000 strands to spare, it took {(Clock.monotonic() - more_start).ms()}ms.")
+
   // Each of these is tried as it stands first, so it's the slowest kind of good read.
   flipped = strands[4000..].map(flip)
   var two_sided = PoolReader.new(code, 7, partners: "TGCA")

@@ -19,6 +19,10 @@ fn main() {
   check_recovery(code, message_size: 851_957, spares: 32_767, copies: 1, has_flips: true)
   check_recovery(Code.new("ACGT", 3, 10_000), 100_000, spares: 5, copies: 1, has_flips: true)
 
+  // The second of these has 65,535 strands, and all but one of its places are stray.
+  check_strays(code, message_size: 1_000_000, spares: 4000, lost: 1000, strays: 2000)
+  check_strays(code, message_size: 10, spares: 65_534, lost: 0, strays: 65_534)
+
   // Many threads store and read pools with one Code.
   parallel.each_index(200, spares => check_recovery(code, 1000, spares, 2))
   parallel.each_index(200, spares => check_recovery(code, 1000, spares, 2, has_flips: true))
@@ -67,4 +71,24 @@ fn check_recovery(
   if reader.recover() != Recovered { message, missing: places[..spares].sorted() } {
     panic("a pool of {strands.size} strands came back wrong")
   }
+}
+
+// Drops the first strands, and gives another message's in place of the last ones. Then it gives the
+// right ones too, which leaves those places disputed.
+fn check_strays(code: Code, message_size: Size, spares: Size, lost: Size, strays: Size) {
+  var rng = random.new(spares), reader = PoolReader.new(code, 7)
+  message = rng.bytes(message_size)
+  ours = code.encode_pool(message, 7, spares)
+  other = code.encode_pool(rng.bytes(message_size), 7, spares)
+  first_stray = ours.size - strays
+  for strand in ours[lost..first_stray] + other[first_stray..] { reader.add(strand) }
+
+  stray = List.filled_by(strays, at => first_stray + at)
+  missing = List.filled_by(lost, place => place) + stray
+  if reader.recover() != Recovered { message, missing, stray } {
+    panic("a pool with {strays} stray strands came back wrong")
+  }
+
+  for strand in reverse ours { reader.add(strand) }
+  if reader.disputed() != stray { panic("the disputed places are wrong") }
 }
