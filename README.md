@@ -95,7 +95,7 @@ fn main() {
 `recover` fails with the first of these that applies:
 1. `:nothing_found`, if no read was good.
 2. `:mixed`, if good reads disagree about N or about what one place holds. No further read can
-   cure that.
+   cure that, but you can [sort the reads](#sorting-out-mixed-reads) and start again.
 3. `:too_few(more_needed)`, with how many more different strands it takes.
 4. `:failed_check`, if what it recovers from the N lowest places fails the check of the whole
    message. The strands aren't all of one message, but more reads may help: one of a lower place
@@ -120,6 +120,53 @@ So only by chance do you get a message that wasn't stored under that pool number
 that does pass is taken for a strand, and can make the answer `:mixed` or `:failed_check`. Recovery from any N strands,
 with any repeats, doesn't rest on chance unless they're flipped. The checks have no key, so they
 won't stop someone who forges strands on purpose.
+
+### Sorting out mixed reads
+If a pool number was used twice, one stray read can make the answer `:mixed`. To get your message
+back, give a new reader only the reads with its N, and then leave out any places that are still
+disputed. The spares make up for those.
+
+```stet
+import lab/stutter { Code, PoolReader }
+
+fn main() {
+  code = Code.new("ACGT", repeat_length: 3, block_size: 150)
+  message = "Real strands share a tube, and come back in any order."
+  var reads = code.encode_pool(message, pool: 7, spares: 2)
+  reads.push(code.encode_pool("Hi", pool: 7, spares: 0)[0])  // This has another N.
+  reads.push(code.encode_pool(message.upper_ascii(), pool: 7, spares: 2)[1])  // This has the same.
+
+  mixed = reader_of(code, reads)
+  _ = mixed.recover() catch reason { Console.print("{reason}") }
+
+  // Keep the reads with the commonest N.
+  var by_needed = Map<Int, List<List<u8>>>()
+  for received in reads {
+    if mixed.inspect(received) is :good(needed, _) {
+      by_needed.get_or_insert(needed, []).push(received)
+    }
+  }
+
+  var kept = copy (by_needed.values().max_by(group => group.size) else return)
+
+  // Leave out the places that those still disagree about.
+  disputed = Set.of(reader_of(code, kept).disputed())
+  kept.retain(received => mixed.inspect(received) is :good(_, place) and not disputed.has(place))
+
+  recovered = reader_of(code, kept).recover()
+  Console.print("{recovered.message.utf8_lossy()} Missing {recovered.missing}")  // Only 1.
+}
+
+fn reader_of(code: Code, reads: [List<u8>]) -> PoolReader {
+  var reader = PoolReader.new(code, pool: 7)
+  for received in reads { reader.add(received) }
+  reader
+}
+```
+
+The commonest N may be another message's, so use your own if you know it, or try each. A place that
+you left out as disputed is listed as missing but not as stray, since the new reader never saw its
+reads. Its stray strand is still in the tube, so don't make that place again either.
 
 ### Reading either side
 A sequencer reads either side of DNA. A read of the other side is *flipped*: it's backward, with
@@ -173,9 +220,10 @@ of DNA, or 26,000 of any alphabet. No block size can be over 2^22.
 Repeats cost no memory, and five billion in a row are removed in about half a second.
 
 With blocks of 150 letters, a megabyte with a tenth more in spares takes about 0.15 seconds to store
-as a pool, and the same to recover from one read of each strand. `recover` works the message out
-anew each time, but its first three failures take no time, so it's cheap to ask until there are
-enough strands.
+as a pool, and the same to recover from one read each of N strands. With more places than that,
+`recover` works those out too, to see whether they're stray, which can take as long again. It does
+its work anew each time, even for a `:failed_check`. But its first three failures take no time, so
+it's cheap to ask until there are enough strands.
 
 With partners, a read that isn't good as it stands is decoded again from the other side, so it takes
 about twice as long. Its repeats are only removed once.
