@@ -1,11 +1,12 @@
 # stutter
-A Stet package that recovers a message however many times short stretches of it were repeated in
-place, as happens when DNA is copied. A repeat of length 3 turns `GATTACA` into `GATTATTACA`.
+A Stet package that recovers a message however many times stretches of one chosen length were
+repeated in place, as happens when DNA is copied. A repeat of length 3 turns `GATTACA` into
+`GATTATTACA`.
 
 You choose an alphabet, a repeat length and a block size. Data is stored as blocks that have no
-doubled stretch of that length. Decoding removes any number of repeats, even repeats of repeats, and
-says how many there were. If strands share a tube, store the message as a [pool](#pools), which
-also survives lost, shuffled and damaged strands.
+doubled stretch of that length. Decoding removes any number of repeats of that length, even repeats
+of repeats, and says how many there were. If strands share a tube, store the message as a
+[pool](#pools), which also survives lost, shuffled and damaged strands.
 
 ## Using it
 Add the package with `stet add PATH_TO_THIS_FOLDER lab/stutter`.
@@ -45,7 +46,15 @@ alphabet, or reduces to a block that no data is encoded as. **Only repeats of th
 corrected, and there's no checksum.** Other damage that leaves the reduced length right, such as a
 changed letter, usually decodes to wrong data. **So does a message whose blocks are out of order, or
 that has lost or gained one,** unless that leaves it without its end. A lost last block is noticed
-most of the time, but not always. If strands can be lost, mixed up or damaged, use a pool.
+most of the time, but not always. These two can also give wrong data, with no failure:
+- **Stutters of other lengths,** if they add up to a multiple of the chosen one. With a repeat length
+  of 3, one of length 1 and one of length 2 in a block pass for one repeat about one time in ten.
+- **A block that's read from its other side.** That gives wrong data over a third of the time, with
+  blocks of 150 letters of DNA.
+
+If strands can be lost, mixed up, damaged in these or other ways, or read from
+[either side](#reading-either-side), use a pool. Its reader leaves out a damaged read, and given the
+partners, it takes a flipped one.
 
 Blocks may have long runs of one letter, up to 2 × `repeat_length` - 1, and nothing balances their
 G and C.

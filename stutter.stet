@@ -1,4 +1,4 @@
-// Codes that recover a message however many times short stretches of it were repeated in place.
+// Codes that recover a message however often stretches of one chosen length were repeated in place.
 //
 // A repeat of length 3 turns GATTACA into GATTATTACA. A Code's blocks are the strings of one size
 // that have no such doubled stretch. Removing all the repeats from a string always leaves the same

@@ -246,3 +246,22 @@ test "blocks that don't end a message are told so, whether any are missing, extr
     }
   }
 }
+
+// A plain block has no checksum, so these two can't be told from good input. README.md warns of
+// both.
+test "stutters of other lengths can pass for one repeat, and give wrong data" {
+  code = Code.new("ACGT", 3, 25)
+  expect code.encode("Hello") == [copy "AGGGTAGGACTGCGAACAGGGGCGC".bytes]
+  expect code.decode([copy "AGGGTTAGGACTGCGAACAGGGGGGCGC".bytes])
+    == Decoded { data: [0x0a, 0x8c, 0x14, 0xd6, 0x20], repeats: 1 }
+}
+
+test "a plain block that's read from its other side can give wrong data" {
+  code = Code.new("ACGT", 3, 25)
+  blocks = code.encode("Sample 7")
+  expect blocks == [copy "AGACAAACTAGCCATCAAGACGATG".bytes, copy "AAACCCGGGTTTAGAAGCTCCTAGT".bytes]
+  flipped = plain.flip(blocks[0], "ACGT", "TGCA")
+  expect flipped == "CATCGTCTTGATGGCTAGTTTGTCT".bytes
+  expect code.decode([flipped, blocks[1]])
+    == Decoded { data: [0xc6, 0xef, 0xac, 0x8d, 0x53, 0xf8, 0x20, 0x37], repeats: 0 }
+}
