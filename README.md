@@ -286,15 +286,21 @@ Proved of pools:
 - **The first three failures of `recover` come whenever they apply,** and the count of strands still
   needed is exact. If none applies, it returns a message or fails with `:failed_check`. Which of those it
   does is only tested.
-- The missing places are in rising order. Which ones they are is only tested.
+- **Once the answer is `:mixed`, no further read changes it.**
+- **What `inspect` says of a read is how it would count,** with that N and place if it's good. It
+  can't change the reader.
+- **The disputed places are just those where two good reads hold different shares,** in rising
+  order.
+- The missing and stray places are in rising order. Each stray place had a good read, and a missing
+  place had one only if it's stray too. Telling which reads are the message's own is only tested.
 
 Proved of both: **every call that makes a code, encodes, decodes or reads a pool comes to an end,
 and no input makes it panic,** apart from the limits below.
 
 Where the proofs stop:
 - They take some definitions as right: a repeat and a doubled stretch in roots.stet, a strand in
-  layout.stet, and a flip in partners.stet. They also rely on the claims of Stet's own `std` and
-  `big`.
+  layout.stet, a dispute in gathering.stet, and a flip in partners.stet. They also rely on the
+  claims of Stet's own `std` and `big`.
 - They're about calls that don't run out of memory. Nor do they cover the stack that `big` needs to
   multiply, in `Code.new`.
 - That a call never allocates is checked in this package's own build, and not again in yours.
@@ -314,6 +320,9 @@ Only tested:
 - That any N strands recover a pool, in any order, with every missing place listed. The spares are
   compared with Lagrange's formula, and tried for every choice out of nine strands and at every size
   of transform. test/large_pools.stet tries a megabyte, and pools of 65,535 strands.
+- That each place of a message is either missing or had a good read of that very strand, never
+  both, and that the stray places are just those with another strand. sorting.tests draws rival
+  pools that share some strands, and compares both lists with what `encode_pool` made.
 - That the same strands give the same message, whichever side they were read from. flipping.tests
   flips reads at random, and compares the answer with that of a reader without partners.
 - That damaged reads and mixed messages fail their checks. The chances aren't proved or measured.
