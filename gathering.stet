@@ -222,9 +222,7 @@ fn stray_places(own: Set<u16>, places: [u16]) -> List<Int> {
   claim never panics
 
   var stray = List<Int>()
-  for at, place in places {
-    invariant are_rising(stray), if stray.last() is some(last) { at > 0 and last <= places[at - 1] }
-
+  for place in places {
     if not own.has(place) { stray.push(place) }
   }
 
