@@ -47,8 +47,9 @@ corrected, and there's no checksum.** Other damage that leaves the reduced lengt
 changed letter, usually decodes to wrong data. **So does a message whose blocks are out of order, or
 that has lost or gained one,** unless that leaves it without its end. A lost last block is noticed
 most of the time, but not always. These two can also give wrong data, with no failure:
-- **Stutters of other lengths,** if they add up to a multiple of the chosen one. With a repeat length
-  of 3, one of length 1 and one of length 2 in a block pass for one repeat about one time in ten.
+- **Stutters of other lengths,** if they add up to a multiple of the chosen one. With a repeat
+  length of 3, one of length 1 and one of length 2 in a block give wrong data, reported as one
+  repeat, about one time in ten.
 - **A block that's read from its other side.** That gives wrong data over a third of the time, with
   blocks of 150 letters of DNA.
 
@@ -126,9 +127,9 @@ layout.
 - A wrong message passes the check of the whole about once in 2^64.
 
 So only by chance do you get a message that wasn't stored under that pool number. A damaged read
-that does pass is taken for a strand, and can make the answer `:mixed` or `:failed_check`. Recovery from any N strands,
-with any repeats, doesn't rest on chance unless they're flipped. The checks have no key, so they
-won't stop someone who forges strands on purpose.
+that does pass is taken for a strand, and can make the answer `:mixed` or `:failed_check`. Recovery
+from any N strands, with any repeats, doesn't rest on chance unless they're flipped. The checks have
+no key, so they won't stop someone who forges strands on purpose.
 
 ### Sorting out mixed reads
 If a pool number was used twice, one stray read can make the answer `:mixed`. To get your message
@@ -284,8 +285,8 @@ Proved of pools:
 - **A reader keeps one strand's data for each place that had a good read,** however many copies it
   had, and `push` never allocates.
 - **The first three failures of `recover` come whenever they apply,** and the count of strands still
-  needed is exact. If none applies, it returns a message or fails with `:failed_check`. Which of those it
-  does is only tested.
+  needed is exact. If none applies, it returns a message or fails with `:failed_check`. Which of
+  those it does is only tested.
 - **Once the answer is `:mixed`, no further read changes it.**
 - **What `inspect` says of a read is how it would count,** with that N and place if it's good. It
   can't change the reader.

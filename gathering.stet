@@ -102,8 +102,8 @@ pub spec fn are_rising(places: [Int]) -> Bool {
   every at in 1..places.size { places[at - 1] < places[at] }
 }
 
-// Whether both lists rise, each stray place had a strand, and a missing one only had a stray strand
-// if any. Which strands are the message's isn't said here.
+// Whether both lists rise, each stray place was read, and a missing place was read only if it's
+// stray too. Which strands are the message's own isn't said here.
 pub spec fn lists_fit(recovered: Recovered, strands: [Strand]) -> Bool {
   are_rising(recovered.missing)
     and are_rising(recovered.stray)
@@ -155,6 +155,8 @@ pub fn Gathering.recover(self) -> Recovered fails NoMessage {
 
   // Taking the lowest places makes the answer the same for any order of reads.
   places = @shares.keys().sorted()
+
+  // There are at most 2^16 places, and each has a share.
   proof pigeonhole_in_range(@shares.keys(), place => Int(place), 0, 1 << 16)
   prove every place in places { @shares.has(place) }
   known = places[..@needed].map(place => Share { place, bytes: @shares[place] })
