@@ -5,30 +5,31 @@ None.
 
 ## Rules that must always hold
 1. However often stretches of the chosen length are repeated in a block, even inside earlier
-   repeats, I get my data back exactly.
-2. The count of repeats that I'm given is the number that happened.
-3. No block that I'm asked to store has a doubled stretch of the chosen length.
-4. Every string without a doubled stretch has a number of its own, and no number is skipped.
-5. A block that reduces to the wrong length is rejected. I'm never given a guess.
-6. Decoding takes no more memory for a billion repeats than for none.
-7. Any N different strands of a pool give my message back exactly, whichever they are and whatever
+   repeats, I get my data back exactly, with the count of repeats that happened.
+2. No block that I'm asked to store has a doubled stretch of the chosen length.
+3. Every string without a doubled stretch has a number of its own, and no number is skipped.
+4. A block that reduces to the wrong length is rejected. I'm never given a guess.
+5. Decoding a block or reading a pool takes no more memory for a billion repeats than for none, and
+   a pool takes no more for more copies or more bad reads.
+6. Any N different strands of a pool give my message back exactly, whichever they are and whatever
    repeats they have. The order of the reads, extra copies, and foreign or unreadable reads make no
    difference to that.
-8. I never get a message that wasn't stored under that pool number, unless a damaged read passes its
+7. I never get a message that wasn't stored under that pool number, unless a damaged read passes its
    check (once in 2^32, for each side that it's tried from) or a wrong message passes the check of
    the whole (once in 2^64).
-9. Reading a pool takes no more memory for more copies, more bad reads or more repeats.
-10. Barring chance, with partners given, flipping any of my reads changes no answer, and no count
-    but that of flipped reads.
-11. Without partners, a read is only ever taken as it stands, and none counts as flipped.
-12. What I'm told about a read is just how it would count, and asking changes nothing.
-13. When I get a message, each of its places is either listed as missing, or had a good read of that
+8. With partners, and barring chance, flipping any of my reads changes no answer, and no count but
+   that of flipped reads. Without them, a read is only taken as it stands, and none counts as
+   flipped.
+9. What I'm told about a read is just how it would count, and asking changes nothing.
+10. When I get a message, each of its places is either listed as missing, or had a good read of that
     very strand, and never both.
-14. Once the answer is mixed, no further read changes it.
+11. Once the answer is mixed, no further read changes it.
+12. What I've stored stays readable, so the numbering of blocks and the layout in FORMAT.md never
+    change.
 
 ## Other rules that a user would notice
-- Stored blocks depend on the numbering, so it must not change. Blocks are in dictionary order of
-  their digits (alphabet.stet), which depend on the order of the alphabet's letters.
+- Blocks are numbered in dictionary order of their digits (FORMAT.md), which depend on the order of
+  the alphabet's letters.
 - A block's data is its number, lowest byte first. `data_size` is the most whole bytes that fit.
 - A message ends with the byte 0x80 and then zeros, so one that fills its blocks gets one more.
   A missing last block goes unnoticed if the one before it happens to end that way.
@@ -39,7 +40,6 @@ None.
 - Each block is its own strand. A repeat that spans two isn't covered: in a plain message it's
   usually rejected, but can give wrong data.
 - A plain message has no checksum, and can't be decoded in pieces. Pools are for that.
-- Stored pools depend on the layout in FORMAT.md, so it must not change.
 - A pool is refused for the first of these that applies: its code's blocks hold under 16 bytes, its
   number isn't from 0 to 65,535, its spares are negative, it would have over 65,535 strands. A
   reader is refused for the first two, and then for bad partners. An empty list of partners is bad,

@@ -9,7 +9,7 @@ import ./padding
 import ./roots { has_no_doubled_stretch, is_stuttered }
 import ./stutter { Code, Decoded, Decoder, PoolReader }
 
-// Rules 1 and 2: after any repeats, a block gives back its data, and how many there were.
+// Rule 1: after any repeats, a block gives back its data, and how many there were.
 pub proof fn a_block_survives(code: Code, data: [u8], ends: [Int], received: [u8]) {
   require data.size == code.data_size
   require is_stuttered(received, code.encode_block(data), ends, code.repeat_length)
@@ -78,7 +78,7 @@ pub fn pieces_decode_as_a_whole(code: Code, received: [u8], cuts: [Size]) -> Boo
   in_pieces == whole
 }
 
-// Rule 3: no encoded block has a doubled stretch.
+// Rule 2: no encoded block has a doubled stretch.
 pub proof fn nothing_encoded_is_doubled(code: Code, data: [u8], number: Nat) {
   spec length = code.repeat_length
 
@@ -89,7 +89,7 @@ pub proof fn nothing_encoded_is_doubled(code: Code, data: [u8], number: Nat) {
   }
 }
 
-// Rule 4: every string of the block size with no doubled stretch has a number, which leads back to
+// Rule 3: every string of the block size with no doubled stretch has a number, which leads back to
 // it. That no number is skipped is `a_number_survives`, with no repeats.
 pub proof fn every_block_has_a_number(code: Code, block: [u8]) {
   require block.size == code.block_size, has_no_doubled_stretch(block, code.repeat_length)
@@ -106,7 +106,7 @@ pub proof fn every_block_has_a_number(code: Code, block: [u8]) {
   )
 }
 
-// Rule 5: whatever comes by repeats from a string of the wrong length is rejected for its length.
+// Rule 4: whatever comes by repeats from a string of the wrong length is rejected for its length.
 pub proof fn a_wrong_length_is_rejected(code: Code, reduced: [u8], ends: [Int], received: [u8]) {
   require has_no_doubled_stretch(reduced, code.repeat_length), reduced.size != code.block_size
   require is_stuttered(received, reduced, ends, code.repeat_length)
@@ -148,7 +148,7 @@ pub proof fn no_number_is_guessed(code: Code, received: [u8]) {
   }
 }
 
-// A pool's strands all differ, and rule 3 holds for them too.
+// A pool's strands all differ, and rule 2 holds for them too.
 pub proof fn a_pool_has_different_strands(code: Code, message: [u8], pool: Int, spares: Int) {
   claim if code.encode_pool(message, pool, spares) returns strands {
     every place, strand in strands {
@@ -192,7 +192,7 @@ pub proof fn a_strand_is_recognized(
   repeats_are_seen_through(code, code.encode_pool(message, pool, spares)[place], ends, received)
 }
 
-// Rule 10: two readers that are alike stay so, if one is given a read and the other is given that
+// Rule 8: two readers that are alike stay so, if one is given a read and the other is given that
 // read or its flip. The exception, which takes chance, is a read that's good from both sides.
 pub proof fn flipping_changes_nothing(
   received: [u8],
@@ -227,7 +227,7 @@ pub proof fn a_flipped_read_is_counted(received: [u8], before: PoolReader, after
   stutter.a_flip_loses_nothing(before, received)
 }
 
-// Rule 11: without partners, only the read as it stands decides what it counts as.
+// Rule 8 again: without partners, only the read as it stands decides what it counts as.
 pub proof fn one_side_without_partners(received: [u8], before: PoolReader, after: PoolReader) {
   require not before.has_partners(), after.is_after_read(before, received)
 
@@ -245,7 +245,7 @@ pub proof fn one_side_without_partners(received: [u8], before: PoolReader, after
   claim now.good + now.foreign + now.unreadable == then.good + then.foreign + then.unreadable + 1
 }
 
-// Rule 12: what `inspect` says of a read is how `add` or `finish` then counts it. It can't change
+// Rule 9: what `inspect` says of a read is how `add` or `finish` then counts it. It can't change
 // the reader, which it doesn't take with `edit`.
 pub proof fn a_read_counts_as_told(received: [u8], before: PoolReader, after: PoolReader) {
   require after.is_after_read(before, received)
@@ -265,7 +265,7 @@ pub proof fn a_read_counts_as_told(received: [u8], before: PoolReader, after: Po
   claim now.good + now.foreign + now.unreadable == then.good + then.foreign + then.unreadable + 1
 }
 
-// Rule 14: once the answer is mixed, no further read changes it.
+// Rule 11: once the answer is mixed, no further read changes it.
 pub proof fn mixed_is_final(received: [u8], before: PoolReader, after: PoolReader) {
   require after.is_after_read(before, received)
 
