@@ -333,7 +333,7 @@ Only tested:
 - That stored pools stay readable, and follow FORMAT.md. stored.tests holds strands that a separate
   program made from that page.
 
-The tests also compare the code with the slow versions in plain.tests, on every short string and on
+The tests also compare the code with the slow versions in model.tests, on every short string and on
 random long ones. test/large.stet tries blocks of 10,000 letters, over four billion repeats, and one
 code on many threads.
 

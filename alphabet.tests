@@ -1,4 +1,4 @@
-import ./plain
+import ./model
 
 fn alphabet_of(letters: [u8]) -> Alphabet { Alphabet.of(letters) else panic("a bad alphabet") }
 
@@ -30,10 +30,10 @@ test "only the alphabet's own letters have digits" {
 test "a block has a doubled stretch exactly when its digits have a full run" {
   distance = each(1..=3)
   alphabet = alphabet_of("xyz")
-  for block in plain.all_strings("xyz", 7) {
+  for block in model.all_strings("xyz", 7) {
     digits = alphabet.to_digits(block, distance) else panic("all are letters")
-    expect plain.has_full_run(digits, 3, distance)
-      == (plain.find_doubled(block, distance) is not none)
+    expect model.has_full_run(digits, 3, distance)
+      == (model.find_doubled(block, distance) is not none)
     expect alphabet.to_letters(digits, distance) == block
   }
 }

@@ -1,5 +1,5 @@
 import random
-import ./plain
+import ./model
 
 fn shares_at(places: [Int], shares: [u8], share_size: Size) -> List<Share> {
   places.map(place => Share { place: u16(place), bytes: shares.chunk(place, share_size) })
@@ -14,7 +14,7 @@ test "the shares are those of Lagrange's formula, whichever places are known" (s
   known = places.map(place => (u16(place), rng.bytes(share_size)))
   count = rng.between(1, 35)
   expect first_shares(u16(count), known.map(((place, bytes)) => Share { place, bytes }), share_size)
-    == first_places(count).flat_map(place => plain.share_at(u16(place), known))
+    == first_places(count).flat_map(place => model.share_at(u16(place), known))
 }
 
 test "other shares follow that formula too, in the order that they're asked for" (seed: u64) {
@@ -23,7 +23,7 @@ test "other shares follow that formula too, in the order that they're asked for"
   needed = rng.between(1, 12)
   known = places[..needed].map(place => (place, rng.bytes(4)))
   expect other_shares(places[needed..], known.map(((place, bytes)) => Share { place, bytes }), 4)
-    == places[needed..].flat_map(place => plain.share_at(place, known))
+    == places[needed..].flat_map(place => model.share_at(place, known))
 }
 
 test "every choice of N shares out of nine gives all nine" {
@@ -49,6 +49,6 @@ test "the highest places follow Lagrange's formula too" {
   known: List<(u16, List<u8>)> = [(0, [1, 2]), (1, [0, 0]), (2, [255, 255]), (3, [7, 128])]
   all = first_shares(65_535, known.map(((place, bytes)) => Share { place, bytes }), 2)
   for place in [4, 255, 256, 32_767, 32_768, 65_534] {
-    expect all.chunk(place, 2) == plain.share_at(u16(place), known)
+    expect all.chunk(place, 2) == model.share_at(u16(place), known)
   }
 }

@@ -1,7 +1,7 @@
-import ./plain
+import ./model
 
 test "a product is what long multiplication gives" (a: u16, b: u16) {
-  expect multiply(a, b) == plain.field_product(a, b)
+  expect multiply(a, b) == model.field_product(a, b)
 }
 
 test "every element is multiplied and divided rightly" {
@@ -9,7 +9,7 @@ test "every element is multiplied and divided rightly" {
   for number in 0..1 << 16 {
     element = u16(number)
     product = multiply(element, factor)
-    expect product == plain.field_product(element, factor) and product == multiply(factor, element)
+    expect product == model.field_product(element, factor) and product == multiply(factor, element)
     expect scale(product, negate(log(factor))) == element
   }
 }

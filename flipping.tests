@@ -4,12 +4,12 @@
 import codec
 import random
 import ./helpers { failure_text }
-import ./plain
+import ./model
 import ./stutter { BadPool, Code, PoolReader, ReadCounts, Recovered }
 
 fn dna() -> Code { Code.new("ACGT", 3, 150) }
 
-fn flip(received: [u8]) -> List<u8> { plain.flip(received, "ACGT", "TGCA") }
+fn flip(received: [u8]) -> List<u8> { model.flip(received, "ACGT", "TGCA") }
 
 fn random_message(seed: Int) -> List<u8> {
   var rng = random.new(seed)
@@ -44,8 +44,8 @@ test "repeats are counted on both sides" {
   var rng = random.new(0), reader = reader_of([])
   message = random_message(1)
   for strand in dna().encode_pool(message, 7, 5) {
-    reader.add(plain.stutter(strand, 3, 1, edit rng))
-    reader.add(plain.stutter(flip(strand), 3, 2, edit rng))
+    reader.add(model.stutter(strand, 3, 1, edit rng))
+    reader.add(model.stutter(flip(strand), 3, 2, edit rng))
   }
 
   expect reader.recover() == Recovered { message, missing: [] }
@@ -70,7 +70,7 @@ test "another pool's flipped strands are foreign, and a read that's half flipped
   var reader =
     reader_of([strand.reversed(), flip(strand).reversed(), concat(["X", flip(strand)[1..]])])
   for other in dna().encode_pool(message, 8, 5) {
-    reader.add(plain.stutter(flip(other), 3, 1, edit rng))
+    reader.add(model.stutter(flip(other), 3, 1, edit rng))
   }
 
   expect reader.recover() fails :nothing_found
@@ -135,7 +135,7 @@ fn read_two_faced(side: Str, other_side: Str) -> PoolReader {
     partners[flipped[at]] = letter
   }
 
-  expect plain.flip(received, alphabet, partners) == flipped
+  expect model.flip(received, alphabet, partners) == flipped
   var reader = PoolReader.new(Code.new(alphabet, 16, 16), 263, partners)
   reader.add(received)
   reader
@@ -185,7 +185,7 @@ test "flipping any reads changes no answer, and no count but that of flipped rea
   var rng = random.new(seed), bytes = List.filled_by(256, i => u8(i))
   rng.shuffle(edit bytes)
   alphabet = bytes[..[2, 4, 256, rng.between(3, 255)][rng.below(4)]]
-  partners = plain.random_partners(alphabet, edit rng)
+  partners = model.random_partners(alphabet, edit rng)
   length = rng.between(if alphabet.size == 2 { 2 } else { 1 }, 9)
   code = Code.new(alphabet, length, rng.between(if alphabet.size > 100 { 20 } else { 190 }, 250))
 
@@ -209,10 +209,10 @@ test "flipping any reads changes no answer, and no count but that of flipped rea
   var one_sided = PoolReader.new(code, pool), reader = PoolReader.new(code, pool, partners)
   var flipped = 0
   for (letters, is_good) in reads {
-    var received = plain.stutter(letters, length, rng.below(5), edit rng)
+    var received = model.stutter(letters, length, rng.below(5), edit rng)
     one_sided.add(received)
     if rng.chance(0.5) {
-      received = plain.flip(received, alphabet, partners)
+      received = model.flip(received, alphabet, partners)
       if is_good { flipped += 1 }
     }
 

@@ -1,5 +1,5 @@
 import random
-import ./plain
+import ./model
 
 fn to_nat(number: [u8]) -> Nat { Nat.from_bytes(number.reversed()) }
 
@@ -9,8 +9,8 @@ fn Numbering.to_number(self, nat: Nat) -> List<u8> {
 
 // Returns the valid strings in dictionary order.
 fn valid_strings(radix: Radix, repeat_length: Size, size: Size) -> List<List<u8>> {
-  strings = plain.all_strings(List.filled_by(radix, i => u8(i)), size)
-  strings.filter(digits => not plain.has_full_run(digits, radix, repeat_length))
+  strings = model.all_strings(List.filled_by(radix, i => u8(i)), size)
+  strings.filter(digits => not model.has_full_run(digits, radix, repeat_length))
 }
 
 // Favors long stretches of the lowest and highest digits, which bring a number near a boundary.
@@ -59,13 +59,13 @@ test "short strings are numbered in dictionary order, with no gaps" {
   }
 }
 
-test "long strings are numbered as in the plain version" (seed: u64) {
+test "long strings are numbered as in the model" (seed: u64) {
   var rng = random.new(seed)
   for radix in [2, 3, 4, 256, rng.between(5, 255)] {
     size = rng.between(1, 300)
     repeat_length = rng.between(1, min(size, [4, 4, 70][rng.below(3)]))
     numbering = Numbering.new(radix, repeat_length, size)
-    counts = plain.Counts.new(radix, repeat_length, size)
+    counts = model.Counts.new(radix, repeat_length, size)
     expect numbering.count == counts.total()
     for _ in 0..4 {
       digits = any_valid_string(radix, repeat_length, size, edit rng)
@@ -91,7 +91,7 @@ test "numbers on either side of each weight get the right strings" {
       if nat.compare(numbering.count) >= 0 { continue }
       digits = numbering.digits_of(numbering.to_number(nat))
       expect digits.all(digit => digit < radix)
-      expect not plain.has_full_run(digits, radix, repeat_length)
+      expect not model.has_full_run(digits, radix, repeat_length)
       expect to_nat(numbering.number_of(digits)) == nat
     }
   }

@@ -1,5 +1,5 @@
 import random
-import ./plain
+import ./model
 
 fn dna() -> Partners { Partners.of("ACGT", "TGCA") else panic("bad partners") }
 
@@ -9,12 +9,12 @@ test "flips, worked by hand" {
   expect dna().flip("") == []
 }
 
-test "every short list of partners is judged as in the plain version" {
+test "every short list of partners is judged as in the model" {
   var accepted = 0
   for size in 0..=5 {
-    for partners in plain.all_strings("ACGTX", size) {
+    for partners in model.all_strings("ACGTX", size) {
       is_accepted = Partners.of("ACGT", partners) is not none
-      expect is_accepted == plain.are_partners("ACGT", partners)
+      expect is_accepted == model.are_partners("ACGT", partners)
       if is_accepted { accepted += 1 }
     }
   }
@@ -23,13 +23,13 @@ test "every short list of partners is judged as in the plain version" {
   expect accepted == 10
 }
 
-test "any alphabet flips as in the plain version, and flips back" (seed: u64) {
+test "any alphabet flips as in the model, and flips back" (seed: u64) {
   var rng = random.new(seed), bytes = List.filled_by(256, i => u8(i))
   rng.shuffle(edit bytes)
   letters = bytes[..each(2, 5, 255, 256)]
-  given = plain.random_partners(letters, edit rng)
+  given = model.random_partners(letters, edit rng)
   partners = Partners.of(letters, given) else panic("bad partners")
   received = rng.bytes(rng.below(300))
-  expect partners.flip(received) == plain.flip(received, letters, given)
+  expect partners.flip(received) == model.flip(received, letters, given)
   expect partners.flip(partners.flip(received)) == received
 }

@@ -1,11 +1,11 @@
 import random
-import ./plain
+import ./model
 
 // The coefficients are those of 1, x, x² and so on.
 fn value_at(element: Int, coefficients: [u16]) -> u16 {
   var value = u16(0)
   for coefficient in reverse coefficients {
-    value = plain.field_product(value, u16(element)) ^ coefficient
+    value = model.field_product(value, u16(element)) ^ coefficient
   }
 
   value

@@ -2,7 +2,7 @@
 
 import random
 import ./helpers { failure_text }
-import ./plain
+import ./model
 import ./stutter { BadPool, Code, NoMessage, PoolReader, ReadCounts, Recovered }
 
 // That pool's N.
@@ -26,7 +26,7 @@ test "a pool is read backward, with a copy of each strand that has repeats" {
   message = random_message(1)
   for strand in reverse dna().encode_pool(message, 7, 5) {
     reader.add(strand)
-    reader.add(plain.stutter(strand, 3, 2, edit rng))
+    reader.add(model.stutter(strand, 3, 2, edit rng))
   }
 
   expect reader.recover() == Recovered { message, missing: [] }
@@ -60,7 +60,7 @@ test "damaged and foreign reads are counted, and make no other difference" {
   }
 
   for strand in dna().encode_pool(message, 8, 5) {
-    reader.add(plain.stutter(strand, 3, 1, edit rng))
+    reader.add(model.stutter(strand, 3, 1, edit rng))
   }
 
   expect reader.recover() fails :nothing_found
@@ -195,14 +195,14 @@ test "any N strands give the message, with any code, repeats and company" (
   for place in places[spares..] {
     for _ in 0..rng.between(1, 3) {
       times = rng.below(5)
-      reads.push(plain.stutter(strands[place], length, times, edit rng))
+      reads.push(model.stutter(strands[place], length, times, edit rng))
       counts.good += 1
       counts.repeats += times
     }
   }
 
   for strand in code.encode_pool(message, pool ^ u16(1 << rng.below(16)), 2) {
-    reads.push(plain.stutter(strand, length, rng.below(3), edit rng))
+    reads.push(model.stutter(strand, length, rng.below(3), edit rng))
     reads.push(rng.bytes(rng.below(300)))
     reads.push(code.encode_block(rng.bytes(code.data_size)))
     counts.foreign += 1
@@ -229,12 +229,12 @@ const rivals: List<Text> = ["abcdef", "ghijkl", "m"]
 
 data Origin { rival: Size, place: Int }
 
-fn plain_disputed(origins: [Origin]) -> List<Int> {
+fn model_disputed(origins: [Origin]) -> List<Int> {
   [0, 1, 2, 3, 4].filter(place => Set.of(origins).count(origin => origin.place == place) > 1)
 }
 
 // The ticket's list of answers, worked out from where each read came from.
-fn plain_answer(origins: [Origin]) -> Recovered fails NoMessage {
+fn model_answer(origins: [Origin]) -> Recovered fails NoMessage {
   first = origins.first() else fail :nothing_found
   for a in origins {
     for b in origins {
@@ -252,16 +252,16 @@ fn plain_answer(origins: [Origin]) -> Recovered fails NoMessage {
   Recovered { message: copy rivals[rival].bytes, missing, stray }
 }
 
-test "every four reads of three messages with one pool number get the plain answer" {
+test "every four reads of three messages with one pool number get the model's answer" {
   code = Code.new("ACGT", 3, 65)
   pools = rivals.map(message => code.encode_pool(message, 7, if message.size == 1 { 3 } else { 2 }))
   choices = List.filled_by(15, i => u8(i))
-  for order in plain.all_strings(choices, each(1..=4)) {
+  for order in model.all_strings(choices, each(1..=4)) {
     origins = order.map(choice => Origin { rival: choice / 5, place: choice % 5 })
     var reader = PoolReader.new(code, 7)
     for origin in origins { reader.add(pools[origin.rival][origin.place]) }
-    expect reader.disputed() == plain_disputed(origins)
-    wanted = plain_answer(origins) catch reason {
+    expect reader.disputed() == model_disputed(origins)
+    wanted = model_answer(origins) catch reason {
       expect reader.recover() fails reason
       continue
     }

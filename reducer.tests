@@ -1,8 +1,8 @@
 import random
-import ./plain
+import ./model
 
-fn expect_plain_answer(reducer: Reducer, letters: [u8]) {
-  (root, repeats) = plain.reduce(letters, reducer.repeat_length)
+fn expect_model_answer(reducer: Reducer, letters: [u8]) {
+  (root, repeats) = model.reduce(letters, reducer.repeat_length)
   if root.size > reducer.max_size {
     expect reducer.root() is none
   } else {
@@ -25,24 +25,24 @@ test "a root may pass the limit while a repeat is unfinished" {
   expect reducer.root() == "GATC".bytes
 }
 
-test "every short string reduces as in the plain version" {
+test "every short string reduces as in the model" {
   repeat_length = each(1..=4)
   for size in 0..=10 {
-    for letters in plain.all_strings("ab", size) {
-      expect_plain_answer(Reducer.of(letters, repeat_length, 6), letters)
+    for letters in model.all_strings("ab", size) {
+      expect_model_answer(Reducer.of(letters, repeat_length, 6), letters)
     }
   }
 }
 
-test "a long stream reduces as in the plain version, wherever it's cut" (seed: u64) {
+test "a long stream reduces as in the model, wherever it's cut" (seed: u64) {
   var rng = random.new(seed)
   for repeat_length in [1, 2, 3, 7, 31, 63, 64, 65, 130] {
     radix = rng.between(2, 4)
     start = List.filled_by(repeat_length + rng.below(200), _ => u8(rng.below(radix)))
-    letters = plain.stutter(start, repeat_length, rng.below(12), edit rng)
+    letters = model.stutter(start, repeat_length, rng.below(12), edit rng)
 
     // The limit is the root's size, or one to either side of it.
-    max_size = plain.reduce(letters, repeat_length).0.size + rng.between(-1, 1)
+    max_size = model.reduce(letters, repeat_length).0.size + rng.between(-1, 1)
     var reducer = Reducer.new(repeat_length, max_size), at = 0
     while at < letters.size {
       end = min(at + rng.below(1 << rng.between(1, 9)), letters.size)
@@ -50,7 +50,7 @@ test "a long stream reduces as in the plain version, wherever it's cut" (seed: u
       at = end
     }
 
-    expect_plain_answer(reducer, letters)
+    expect_model_answer(reducer, letters)
   }
 }
 
@@ -73,6 +73,6 @@ test "a long stutter is counted exactly, wherever it stops" {
   stutter = stretch.repeat(500 / repeat_length)
   for size in 0..stutter.size by 7 {
     letters = concat([stutter[..size], [u8(200)], stretch])
-    expect_plain_answer(Reducer.of(letters, repeat_length, 400), letters)
+    expect_model_answer(Reducer.of(letters, repeat_length, 400), letters)
   }
 }

@@ -3,7 +3,7 @@
 
 import random
 import ./layout { Strand }
-import ./plain
+import ./model
 import ./stutter { Code, PoolReader, ReadCounts, ReadKind, Recovered }
 
 fn dna() -> Code { Code.new("ACGT", 3, 150) }
@@ -37,8 +37,8 @@ test "asking about reads counts none of them, and doesn't disturb one that's in 
   reader.push(ours[0][..75])
 
   var rng = random.new(0)
-  flipped = plain.stutter(plain.flip(ours[3], "ACGT", "TGCA"), 3, 1, edit rng)
-  expect reader.inspect(plain.stutter(ours[43], 3, 1, edit rng)) == :good(39, 43)
+  flipped = model.stutter(model.flip(ours[3], "ACGT", "TGCA"), 3, 1, edit rng)
+  expect reader.inspect(model.stutter(ours[43], 3, 1, edit rng)) == :good(39, 43)
   expect reader.inspect(flipped) == if has_partners { ReadKind.good(39, 3) } else { :unreadable }
   expect reader.inspect(dna().encode_pool(our_message(), 8, 5)[3]) == :foreign
   expect reader.inspect([]) == :unreadable
@@ -167,7 +167,7 @@ test "each place of a message is missing or had a read of that very strand, and 
   rng.shuffle(edit reads)
   var reader = PoolReader.new(code, 7)
   for received in reads {
-    reader.add(plain.stutter(received, 3, rng.below(3), edit rng))
+    reader.add(model.stutter(received, 3, rng.below(3), edit rng))
   }
 
   recovered = reader.recover()

@@ -2,7 +2,7 @@
 
 import random
 import ./helpers { failure_text }
-import ./plain
+import ./model
 import ./stutter { BadPool, Code }
 
 test "a pool is N + spares different blocks, the same each time" (
@@ -18,7 +18,7 @@ test "a pool is N + spares different blocks, the same each time" (
   expect Set.of(strands).size == strands.size
   expect code.encode_pool(message, pool, spares) == strands
   for strand in strands {
-    expect plain.find_doubled(strand, 3) is none
+    expect model.find_doubled(strand, 3) is none
     expect code.encode_block(code.decode_block(strand).data) == strand
   }
 }

@@ -1,6 +1,6 @@
 import random
 import ./helpers { failure_text }
-import ./plain
+import ./model
 
 fn nat(number: Size) -> Nat { Nat.from_u64(u64(number)) }
 
@@ -35,8 +35,8 @@ test "the blocks are exactly the strings with no doubled stretch" {
   for size in 1..=longest {
     for repeat_length in 1..=size {
       code = Code.new(alphabet, repeat_length, size)
-      strings = plain.all_strings(alphabet, size)
-      wanted = strings.filter(letters => plain.find_doubled(letters, repeat_length) is none)
+      strings = model.all_strings(alphabet, size)
+      wanted = strings.filter(letters => model.find_doubled(letters, repeat_length) is none)
       expect code.block_count() == nat(wanted.size)
 
       blocks = List.filled_by(wanted.size, number => code.encode_number(nat(number)))
@@ -49,8 +49,8 @@ test "every short string is decoded or rejected as its root says" {
   repeat_length = each(1..=3)
   code = Code.new("abc", repeat_length, 4)
   for size in 0..=7 {
-    for received in plain.all_strings("abc", size) {
-      (root, repeats) = plain.reduce(received, repeat_length)
+    for received in model.all_strings("abc", size) {
+      (root, repeats) = model.reduce(received, repeat_length)
       if root.size < 4 {
         expect code.decode_number(received) fails Rejected.too_short(root.size)
       } else if root.size > 4 {
@@ -101,9 +101,9 @@ test "data survives repeats, and they're counted" (seed: u64, times: u8) {
   for data in [rng.bytes(size), List.filled(size, u8(0)), List.filled(size, u8(255))] {
     block = code.encode_block(data)
     expect block.size == code.block_size
-    expect plain.find_doubled(block, code.repeat_length) is none
+    expect model.find_doubled(block, code.repeat_length) is none
 
-    received = plain.stutter(block, code.repeat_length, times, edit rng)
+    received = model.stutter(block, code.repeat_length, times, edit rng)
     expect code.decode_block(received) == Decoded { data, repeats: times }
   }
 }
@@ -114,7 +114,7 @@ test "a lost or added letter is rejected, with or without repeats" (seed: u64, t
   // With a repeat length of 1, an added letter could be a repeat.
   code = Code.new("ACGT", rng.between(2, 6), 60)
   received =
-    plain.stutter(code.encode_block(rng.bytes(code.data_size)), code.repeat_length, times, edit rng)
+    model.stutter(code.encode_block(rng.bytes(code.data_size)), code.repeat_length, times, edit rng)
   at = rng.below(received.size)
   lost = concat([received[..at], received[at + 1..]])
   added = concat([received[..at], "G", received[at..]])
@@ -126,7 +126,7 @@ test "a lost or added letter is rejected, with or without repeats" (seed: u64, t
 test "a Decoder takes a block in pieces, and starts afresh after each" {
   code = Code.new("ACGT", 3, 20)
   var rng = random.new(1), decoder = Decoder.new(code)
-  received = plain.stutter(code.encode_block("data"), 3, 40, edit rng)
+  received = model.stutter(code.encode_block("data"), 3, 40, edit rng)
   for piece_size in [1, 2, 7, 64, 1000] {
     for piece in received.chunks(piece_size) { decoder.push(piece) }
     expect decoder.finish() == Decoded { data: copy "data".bytes, repeats: 40 }
@@ -155,7 +155,7 @@ test "a message survives repeats in each of its blocks" (message: List<u8>, seed
   expect blocks.size == message.size / code.data_size + 1
   for edit block in blocks {
     times = rng.below(6)
-    block = plain.stutter(block, code.repeat_length, times, edit rng)
+    block = model.stutter(block, code.repeat_length, times, edit rng)
     repeats += times
   }
 
@@ -165,7 +165,7 @@ test "a message survives repeats in each of its blocks" (message: List<u8>, seed
 test "a message that looks like padding keeps its size" {
   code = Code.new("ACGT", 3, each(5, 13))
   for size in 0..=7 {
-    for message in plain.all_strings([0x00, 0x80], size) {
+    for message in model.all_strings([0x00, 0x80], size) {
       expect code.decode(code.encode(message)).data == message
     }
   }
@@ -238,7 +238,7 @@ test "blocks that don't end a message are told so, whether any are missing, extr
   code = Code.new("ACGT", 3, 20)
   blocks = code.encode("3 blocks!")
   for size in 0..=4 {
-    for order in plain.all_strings([0, 1, 2], size) {
+    for order in model.all_strings([0, 1, 2], size) {
       if order.last() == 2 { continue }
       given = order.map(index => blocks[index])
       expect failure_text(() => code.decode(given))
@@ -260,7 +260,7 @@ test "a plain block that's read from its other side can give wrong data" {
   code = Code.new("ACGT", 3, 25)
   blocks = code.encode("Sample 7")
   expect blocks == [copy "AGACAAACTAGCCATCAAGACGATG".bytes, copy "AAACCCGGGTTTAGAAGCTCCTAGT".bytes]
-  flipped = plain.flip(blocks[0], "ACGT", "TGCA")
+  flipped = model.flip(blocks[0], "ACGT", "TGCA")
   expect flipped == "CATCGTCTTGATGGCTAGTTTGTCT".bytes
   expect code.decode([flipped, blocks[1]])
     == Decoded { data: [0xc6, 0xef, 0xac, 0x8d, 0x53, 0xf8, 0x20, 0x37], repeats: 0 }

@@ -1,4 +1,5 @@
-// Slow and obvious versions, written from the words of SPEC.md. They call none of the real code.
+// Slow and obvious models of what SPEC.md and FORMAT.md describe, and makers of test input. They
+// call none of the real code.
 
 import big { Nat }
 import random
