@@ -316,7 +316,7 @@ Only tested:
 - That `Code.new` stays within `max_memory`. test/setup.stet measures the largest codes that two
   limits allow, for four alphabets.
 - That blocks stored earlier stay readable. The proofs would allow another numbering, so
-  stored.tests holds the exact blocks of several messages.
+  compatibility.tests holds the exact blocks of several messages.
 - Which failure `Code.new` and the plain encoders give, and the text of each failure.
 - That any N strands recover a pool, in any order, with every missing place listed. The spares are
   compared with Lagrange's formula, and tried for every choice out of nine strands and at every size
@@ -330,7 +330,7 @@ Only tested:
 - That a reader's peak memory doesn't grow with copies, bad reads or repeats. test/pool_memory.stet
   measures it on 750,000 reads and 110 million repeats, and with partners on 450,000 and as many
   repeats.
-- That stored pools stay readable, and follow FORMAT.md. stored.tests holds strands that a separate
+- That stored pools stay readable, and follow FORMAT.md. compatibility.tests holds strands that a separate
   program made from that page.
 
 The tests also compare the code with the slow versions in model.tests, on every short string and on
