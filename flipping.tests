@@ -1,26 +1,13 @@
-// Reading a pool from either side. Unless a test says otherwise, it's 1,000 random bytes, as pool 7
-// with 5 spares, so it has 44 strands and needs 39.
+// Reading a pool from either side.
 
 import codec
 import random
-import ./helpers { failure_text }
+import ./helpers {
+  dna, failure_text, flip, give_in_pieces, give_whole_or_in_pieces, needed, other_strands,
+  our_message, our_strands, places, random_alphabet, random_pool_code, reader_of, strand_count,
+}
 import ./model
 import ./stutter { BadPool, Code, PoolReader, ReadCounts, Recovered }
-
-fn dna() -> Code { Code.new("ACGT", 3, 150) }
-
-fn flip(received: [u8]) -> List<u8> { model.flip(received, "ACGT", "TGCA") }
-
-fn random_message(seed: Int) -> List<u8> {
-  var rng = random.new(seed)
-  rng.bytes(1000)
-}
-
-fn reader_of(reads: [List<u8>]) -> PoolReader {
-  var reader = PoolReader.new(dna(), 7, partners: "TGCA")
-  for received in reads { reader.add(received) }
-  reader
-}
 
 test "flipped reads are good with partners, and unreadable without" {
   code = Code.new("ACGT", 3, 65)
@@ -41,51 +28,51 @@ test "flipped reads are good with partners, and unreadable without" {
 }
 
 test "repeats are counted on both sides" {
-  var rng = random.new(0), reader = reader_of([])
-  message = random_message(1)
-  for strand in dna().encode_pool(message, 7, 5) {
+  var rng = random.new(0), reader = reader_of([], "TGCA")
+  message = our_message()
+  for strand in our_strands() {
     reader.add(model.stutter(strand, 3, 1, edit rng))
     reader.add(model.stutter(flip(strand), 3, 2, edit rng))
   }
 
   expect reader.recover() == Recovered { message, missing: [] }
-  expect reader.counts == ReadCounts { good: 88, flipped: 44, repeats: 132 }
+  expect reader.counts
+    == ReadCounts { good: 2 * strand_count, flipped: strand_count, repeats: 3 * strand_count }
 }
 
 test "a strand's two sides are one place, and a flipped read may come in pieces" {
-  message = random_message(1)
-  strands = dna().encode_pool(message, 7, 5)
-  var reader = reader_of(strands[..38] + strands[..38].map(flip))
+  message = our_message()
+  strands = our_strands()
+  var reader = reader_of(strands[..needed - 1] + strands[..needed - 1].map(flip), "TGCA")
   expect reader.recover() fails :too_few(1)
-  for piece in flip(strands[43]).chunks(50) { reader.push(piece) }
-  reader.finish()
-  expect reader.recover() == Recovered { message, missing: [38, 39, 40, 41, 42] }
-  expect reader.counts == ReadCounts { good: 77, flipped: 39 }
+  give_in_pieces(edit reader, flip(strands[needed + 4]), 50)
+  expect reader.recover() == Recovered { message, missing: places(needed - 1, needed + 4) }
+  expect reader.counts == ReadCounts { good: 2 * needed - 1, flipped: needed }
 }
 
 test "another pool's flipped strands are foreign, and a read that's half flipped is unreadable" {
-  message = random_message(1)
-  strand = dna().encode_pool(message, 7, 5)[3]
+  message = our_message()
+  strand = our_strands()[3]
   var rng = random.new(0)
-  var reader =
-    reader_of([strand.reversed(), flip(strand).reversed(), concat(["X", flip(strand)[1..]])])
+  damaged = [strand.reversed(), flip(strand).reversed(), concat(["X", flip(strand)[1..]])]
+  var reader = reader_of(damaged, "TGCA")
   for other in dna().encode_pool(message, 8, 5) {
     reader.add(model.stutter(flip(other), 3, 1, edit rng))
   }
 
   expect reader.recover() fails :nothing_found
-  expect reader.counts == ReadCounts { foreign: 44, unreadable: 3 }
+  expect reader.counts == ReadCounts { foreign: strand_count, unreadable: 3 }
 }
 
 test "a flipped strand of another message is mixed" {
-  ours = dna().encode_pool(random_message(1), 7, 5)
-  other = dna().encode_pool(random_message(2), 7, 5)
-  expect reader_of(ours + [flip(other[10])]).recover() fails :mixed
+  ours = our_strands()
+  other = other_strands()
+  expect reader_of(ours + [flip(other[10])], "TGCA").recover() fails :mixed
 }
 
 test "a letter may be its own partner" {
   code = Code.new("01", 2, 200)
-  message = random_message(1)
+  message = our_message()
   strands = code.encode_pool(message, 7, 5)
   expect strands.size == 174
 
@@ -136,9 +123,7 @@ fn read_two_faced(side: Str, other_side: Str) -> PoolReader {
   }
 
   expect model.flip(received, alphabet, partners) == flipped
-  var reader = PoolReader.new(Code.new(alphabet, 16, 16), 263, partners)
-  reader.add(received)
-  reader
+  reader_of([received], partners, Code.new(alphabet, 16, 16), pool: 263)
 }
 
 test "a read that's good from both sides is taken as it stands" {
@@ -164,7 +149,7 @@ test "good from either side comes ahead of foreign" {
 
 test "a flipped read in pieces may have a million repeats, and whole reads in between" {
   strands = dna().encode_pool("", 7, 2).map(flip)
-  var reader = reader_of([])
+  var reader = reader_of([], "TGCA")
   for piece in strands[1].chunks(7) { reader.push(piece) }
   reader.add(strands[2])
   for _ in 0..1_000_000 { reader.push(strands[1][147..]) }
@@ -182,12 +167,11 @@ test "flipping any reads changes no answer, and no count but that of flipped rea
   pool: u16,
   seed: u64,
 ) {
-  var rng = random.new(seed), bytes = List.filled_by(256, i => u8(i))
-  rng.shuffle(edit bytes)
-  alphabet = bytes[..[2, 4, 256, rng.between(3, 255)][rng.below(4)]]
+  var rng = random.new(seed)
+  alphabet = random_alphabet(edit rng)
   partners = model.random_partners(alphabet, edit rng)
-  length = rng.between(if alphabet.size == 2 { 2 } else { 1 }, 9)
-  code = Code.new(alphabet, length, rng.between(if alphabet.size > 100 { 20 } else { 190 }, 250))
+  code = random_pool_code(alphabet, edit rng)
+  length = code.repeat_length
 
   // Each read says whether it's good. Some strands are lost, and some runs have a rival message.
   var reads = List<(List<u8>, Bool)>()
@@ -218,13 +202,7 @@ test "flipping any reads changes no answer, and no count but that of flipped rea
 
     expect reader.inspect(received) == one_sided.inspect(letters)
     expect (reader.inspect(received) is :good(_, _)) == is_good
-    if rng.chance(0.5) {
-      reader.add(received)
-    } else {
-      for piece in received.chunks(rng.between(1, 100)) { reader.push(piece) }
-      reader.finish()
-    }
-
+    give_whole_or_in_pieces(edit reader, received, edit rng)
     expect reader.counts == ReadCounts { ..one_sided.counts, flipped }
   }
 

@@ -1,12 +1,13 @@
 import random
+import ./helpers { shuffled_bytes }
 import ./model
 
-fn dna() -> Partners { Partners.of("ACGT", "TGCA") else panic("bad partners") }
+fn dna_partners() -> Partners { Partners.of("ACGT", "TGCA") else panic("bad partners") }
 
 test "flips, worked by hand" {
-  expect dna().flip("AACG") == "CGTT".bytes
-  expect dna().flip("AXG") == "CXT".bytes
-  expect dna().flip("") == []
+  expect dna_partners().flip("AACG") == "CGTT".bytes
+  expect dna_partners().flip("AXG") == "CXT".bytes
+  expect dna_partners().flip("") == []
 }
 
 test "every short list of partners is judged as in the model" {
@@ -24,9 +25,8 @@ test "every short list of partners is judged as in the model" {
 }
 
 test "any alphabet flips as in the model, and flips back" (seed: u64) {
-  var rng = random.new(seed), bytes = List.filled_by(256, i => u8(i))
-  rng.shuffle(edit bytes)
-  letters = bytes[..each(2, 5, 255, 256)]
+  var rng = random.new(seed)
+  letters = shuffled_bytes(edit rng)[..each(2, 5, 255, 256)]
   given = model.random_partners(letters, edit rng)
   partners = Partners.of(letters, given) else panic("bad partners")
   received = rng.bytes(rng.below(300))

@@ -1,41 +1,28 @@
-// Reading a pool. Unless a test says otherwise, it's 1,000 random bytes, as pool 7 with 5 spares.
+// Reading one message's pool, as its strands stand. writing.tests has the way there.
 
 import random
-import ./helpers { failure_text }
+import ./helpers {
+  dna, failure_text, give_whole_or_in_pieces, needed, other_strands, our_message, our_strands,
+  places, random_alphabet, random_pool_code, reader_of, strand_count,
+}
 import ./model
 import ./stutter { BadPool, Code, NoMessage, PoolReader, ReadCounts, Recovered }
 
-// That pool's N.
-const needed = 39
-
-fn dna() -> Code { Code.new("ACGT", 3, 150) }
-
-fn random_message(seed: Int) -> List<u8> {
-  var rng = random.new(seed)
-  rng.bytes(1000)
-}
-
-fn reader_of(reads: [List<u8>]) -> PoolReader {
-  var reader = PoolReader.new(dna(), 7)
-  for received in reads { reader.add(received) }
-  reader
-}
-
 test "a pool is read backward, with a copy of each strand that has repeats" {
   var rng = random.new(0), reader = reader_of([])
-  message = random_message(1)
-  for strand in reverse dna().encode_pool(message, 7, 5) {
+  message = our_message()
+  for strand in reverse our_strands() {
     reader.add(strand)
     reader.add(model.stutter(strand, 3, 2, edit rng))
   }
 
   expect reader.recover() == Recovered { message, missing: [] }
-  expect reader.counts == ReadCounts { good: 2 * (needed + 5), repeats: 2 * (needed + 5) }
+  expect reader.counts == ReadCounts { good: 2 * strand_count, repeats: 2 * strand_count }
 }
 
 test "copies don't make up for a lost strand, but a spare does" {
-  message = random_message(1)
-  strands = dna().encode_pool(message, 7, 5)
+  message = our_message()
+  strands = our_strands()
   var reader = reader_of(List.filled(100, strands[2]))
   for place, strand in strands {
     if not [0, 1, 9, needed - 1, needed, needed + 4].has(place) { reader.add(strand) }
@@ -47,8 +34,8 @@ test "copies don't make up for a lost strand, but a spare does" {
 }
 
 test "damaged and foreign reads are counted, and make no other difference" {
-  message = random_message(1)
-  strands = dna().encode_pool(message, 7, 5)
+  message = our_message()
+  strands = our_strands()
   var rng = random.new(0), reader = reader_of([[], strands[3][..149]])
   reader.add(concat(["X", strands[3][1..]]))
   for at, own in strands[3] {
@@ -64,49 +51,49 @@ test "damaged and foreign reads are counted, and make no other difference" {
   }
 
   expect reader.recover() fails :nothing_found
-  expect reader.counts == ReadCounts { foreign: needed + 5, unreadable: 453 }
+  expect reader.counts == ReadCounts { foreign: strand_count, unreadable: 453 }
   for strand in strands[5..] { reader.add(strand) }
   expect reader.recover() == Recovered { message, missing: [0, 1, 2, 3, 4] }
 }
 
 test "the blocks of a plain message are unreadable" {
-  blocks = dna().encode(random_message(1))
+  blocks = dna().encode(our_message())
   expect reader_of(blocks).counts == ReadCounts { unreadable: blocks.size }
 }
 
 test "two messages with one pool number fail the check of the whole, or are mixed" {
-  ours = dna().encode_pool(random_message(1), 7, 5)
-  other = dna().encode_pool(random_message(2), 7, 5)
+  ours = our_strands()
+  other = other_strands()
   expect reader_of(ours[..20] + other[20..needed]).recover() fails :failed_check
   expect reader_of(ours + [other[10]]).recover() fails :mixed
   expect reader_of([other[10]] + ours).recover() fails :mixed
 }
 
 test "a message that's stored again with another count of spares is another message" {
-  ours = dna().encode_pool(random_message(1), 7, 5)
-  again = dna().encode_pool(random_message(1), 7, 6)
+  ours = our_strands()
+  again = dna().encode_pool(our_message(), 7, 6)
   expect reader_of(ours + again).recover() fails :mixed
   expect reader_of(ours[..needed - 1] + [again[needed]]).recover() fails :failed_check
 }
 
 test "a disagreement comes ahead of too few, and the counting goes on" {
-  ours = dna().encode_pool(random_message(1), 7, 5)
-  same_place = dna().encode_pool(random_message(2), 7, 5)[1]
+  ours = our_strands()
+  same_place = other_strands()[1]
   other_size = dna().encode_pool("", 7, 5)[2]
   var reader = reader_of([ours[1], each(same_place, other_size)])
   expect reader.recover() fails :mixed
   for strand in ours { reader.add(strand) }
   expect reader.recover() fails :mixed
-  expect reader.counts == ReadCounts { good: needed + 7 }
+  expect reader.counts == ReadCounts { good: strand_count + 2 }
 }
 
 test "the message comes from the lowest places, whatever order they were read in" {
-  message = random_message(1)
-  ours = dna().encode_pool(message, 7, 5)
-  other = dna().encode_pool(random_message(2), 7, 5)
+  message = our_message()
+  ours = our_strands()
+  other = other_strands()
   is_reversed = each(false, true)
   above = ours[1..=needed] + [other[needed + 4]]
-  missing = [0, needed + 1, needed + 2, needed + 3, needed + 4].list()
+  missing = [0] + places(needed + 1, strand_count)
   expect reader_of(if is_reversed { above.reversed() } else { above }).recover()
     == Recovered { message, missing, stray: [needed + 4] }
   below = [other[0]] + ours[1..]
@@ -149,14 +136,13 @@ test "the last of 65,535 strands gives the empty message" {
   strands = dna().encode_pool("", 7, 65_534)
   expect strands.size == 65_535
   expect reader_of(strands[65_534..]).recover()
-    == Recovered { message: [], missing: List.filled_by(65_534, place => place) }
+    == Recovered { message: [], missing: places(0, 65_534) }
 }
 
 test "a pool can have the smallest blocks, or another alphabet" {
   code = each(Code.new("ACGT", 3, 65), Code.new("01", 2, 200))
-  message = random_message(1)
-  var reader = PoolReader.new(code, 7)
-  for strand in code.encode_pool(message, 7, 5)[5..] { reader.add(strand) }
+  message = our_message()
+  reader = reader_of(code.encode_pool(message, 7, 5)[5..], code: code)
   expect reader.recover() == Recovered { message, missing: [0, 1, 2, 3, 4] }
 }
 
@@ -167,7 +153,7 @@ test "a reader's settings are checked" {
 }
 
 test "each answer without a message explains itself" {
-  strands = dna().encode_pool(random_message(1), 7, 5)
+  strands = our_strands()
   expect failure_text(() => reader_of([]).recover()) == "no strand of this pool was found"
   expect failure_text(() => reader_of(strands[6..]).recover()) == "the message needs 1 more strand"
   expect "{NoMessage.too_few(2)}" == "the message needs 2 more strands"
@@ -181,18 +167,16 @@ test "any N strands give the message, with any code, repeats and company" (
   pool: u16,
   seed: u64,
 ) {
-  var rng = random.new(seed), bytes = List.filled_by(256, i => u8(i))
-  rng.shuffle(edit bytes)
-  radix = [2, 4, 256, rng.between(3, 255)][rng.below(4)]
-  length = rng.between(if radix == 2 { 2 } else { 1 }, 9)
-  code = Code.new(bytes[..radix], length, rng.between(if radix > 100 { 20 } else { 190 }, 250))
+  var rng = random.new(seed)
+  code = random_pool_code(random_alphabet(edit rng), edit rng)
+  length = code.repeat_length
   spares = rng.below(40)
   strands = code.encode_pool(message, pool, spares)
-  var places = List.filled_by(strands.size, place => place)
-  rng.shuffle(edit places)
+  var shuffled = places(0, strands.size)
+  rng.shuffle(edit shuffled)
 
   var reads = List<List<u8>>(), counts = ReadCounts {}
-  for place in places[spares..] {
+  for place in shuffled[spares..] {
     for _ in 0..rng.between(1, 3) {
       times = rng.below(5)
       reads.push(model.stutter(strands[place], length, times, edit rng))
@@ -211,16 +195,9 @@ test "any N strands give the message, with any code, repeats and company" (
 
   rng.shuffle(edit reads)
   var reader = PoolReader.new(code, pool)
-  for received in reads {
-    if rng.chance(0.5) {
-      reader.add(received)
-    } else {
-      for piece in received.chunks(rng.between(1, 100)) { reader.push(piece) }
-      reader.finish()
-    }
-  }
+  for received in reads { give_whole_or_in_pieces(edit reader, received, edit rng) }
 
-  expect reader.recover() == Recovered { message, missing: places[..spares].sorted() }
+  expect reader.recover() == Recovered { message, missing: shuffled[..spares].sorted() }
   expect reader.counts == counts
 }
 
@@ -258,8 +235,7 @@ test "every four reads of three messages with one pool number get the model's an
   choices = List.filled_by(15, i => u8(i))
   for order in model.all_strings(choices, each(1..=4)) {
     origins = order.map(choice => Origin { rival: choice / 5, place: choice % 5 })
-    var reader = PoolReader.new(code, 7)
-    for origin in origins { reader.add(pools[origin.rival][origin.place]) }
+    reader = reader_of(origins.map(origin => pools[origin.rival][origin.place]), code: code)
     expect reader.disputed() == model_disputed(origins)
     wanted = model_answer(origins) catch reason {
       expect reader.recover() fails reason

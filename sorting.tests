@@ -1,45 +1,25 @@
-// Sorting out reads of several messages that have one pool number. Unless a test says otherwise,
-// each is 1,000 random bytes, as pool 7 with 5 spares, so it has 44 strands and needs 39.
+// Sorting out reads of several messages that have one pool number.
 
 import random
+import ./helpers {
+  dna, flip, needed, other_strands, our_message, our_strands, places, reader_of, strand_count,
+}
 import ./layout { Strand }
 import ./model
 import ./stutter { Code, PoolReader, ReadCounts, ReadKind, Recovered }
 
-fn dna() -> Code { Code.new("ACGT", 3, 150) }
-
-fn random_message(seed: Int) -> List<u8> {
-  var rng = random.new(seed)
-  rng.bytes(1000)
-}
-
-fn our_message() -> List<u8> { random_message(1) }
-
-fn our_strands() -> List<List<u8>> { dna().encode_pool(our_message(), 7, 5) }
-
-fn other_strands() -> List<List<u8>> { dna().encode_pool(random_message(2), 7, 5) }
-
-fn reader_of(reads: [List<u8>]) -> PoolReader {
-  var reader = PoolReader.new(dna(), 7)
-  for received in reads { reader.add(received) }
-  reader
-}
-
 test "asking about reads counts none of them, and doesn't disturb one that's in pieces" {
   ours = our_strands()
   has_partners = each(true, false)
-  var reader = if has_partners {
-    PoolReader.new(dna(), 7, "TGCA")
-  } else {
-    PoolReader.new(dna(), 7)
-  }
-
+  var reader = if has_partners { reader_of([], "TGCA") } else { reader_of([]) }
   reader.push(ours[0][..75])
 
   var rng = random.new(0)
-  flipped = model.stutter(model.flip(ours[3], "ACGT", "TGCA"), 3, 1, edit rng)
-  expect reader.inspect(model.stutter(ours[43], 3, 1, edit rng)) == :good(39, 43)
-  expect reader.inspect(flipped) == if has_partners { ReadKind.good(39, 3) } else { :unreadable }
+  flipped = model.stutter(flip(ours[3]), 3, 1, edit rng)
+  last = model.stutter(ours[needed + 4], 3, 1, edit rng)
+  expect reader.inspect(last) == :good(needed, needed + 4)
+  expect reader.inspect(flipped)
+    == if has_partners { ReadKind.good(needed, 3) } else { :unreadable }
   expect reader.inspect(dna().encode_pool(our_message(), 8, 5)[3]) == :foreign
   expect reader.inspect([]) == :unreadable
   expect reader.inspect(ours[3][1..]) == :unreadable
@@ -58,12 +38,13 @@ test "one read of another size of message is found by its N" {
   reads = each(hi + copies, copies + hi)
   reader = reader_of(reads)
   expect reader.recover() fails :mixed
-  expect reader.counts == ReadCounts { good: 1321 }
+  expect reader.counts == ReadCounts { good: 30 * strand_count + 1 }
   expect reader.disputed() == [0]
   expect reader.inspect(hi[0]) == :good(1, 0)
-  expect reader.inspect(ours[0]) == :good(39, 0)
+  expect reader.inspect(ours[0]) == :good(needed, 0)
 
-  sorted = reader_of(reads.filter(received => reader.inspect(received) is :good(39, _)))
+  kept = reads.filter(received => reader.inspect(received) is :good(its_n, _) and its_n == needed)
+  sorted = reader_of(kept)
   expect sorted.recover() == Recovered { message: our_message(), missing: [] }
   expect sorted.disputed() == []
 
@@ -73,15 +54,17 @@ test "one read of another size of message is found by its N" {
 }
 
 test "reads of a message of the same size are found by their disputed places" {
-  other = other_strands()
-  in_order = our_strands() + [other[41], other[10], other[10]]
+  (other, spare) = (other_strands(), needed + 2)
+  in_order = our_strands() + [other[spare], other[10], other[10]]
   reads = each(in_order, in_order.reversed())
   reader = reader_of(reads)
   expect reader.recover() fails :mixed
-  expect reader.disputed() == [10, 41]
+  expect reader.disputed() == [10, spare]
 
-  sorted = reader_of(reads.filter(received => reader.inspect(received) is not :good(_, 10 | 41)))
-  expect sorted.recover() == Recovered { message: our_message(), missing: [10, 41] }
+  kept = reads.filter(
+    received => reader.inspect(received) is :good(_, place) and place != 10 and place != spare
+  )
+  expect reader_of(kept).recover() == Recovered { message: our_message(), missing: [10, spare] }
 }
 
 test "a place isn't disputed if its reads differ only in their N" {
@@ -95,30 +78,33 @@ test "a place isn't disputed if its reads differ only in their N" {
 
 test "a place that only another message's strand was read for is missing and stray" {
   (ours, other) = (our_strands(), other_strands())
-  reader = reader_of(ours[..39] + other[39..])
-  spares = [39, 40, 41, 42, 43].list()
+  reader = reader_of(ours[..needed] + other[needed..])
+  spares = places(needed, strand_count)
   expect reader.recover() == Recovered { message: our_message(), missing: spares, stray: spares }
   expect reader.disputed() == []
-  expect reader_of(ours[..40] + [ours[43], other[41]]).recover()
-    == Recovered { message: our_message(), missing: [40, 41, 42], stray: [41] }
+
+  missing = places(needed + 1, needed + 4)
+  expect reader_of(ours[..needed + 1] + [ours[needed + 4], other[needed + 2]]).recover()
+    == Recovered { message: our_message(), missing, stray: [needed + 2] }
 }
 
 test "a strand past the message's last place is stray, but not missing" {
-  added = dna().encode_pool(our_message(), 7, 10)[44..].list()
+  added = dna().encode_pool(our_message(), 7, 10)[strand_count..].list()
+  stray = places(strand_count, strand_count + 5)
   expect reader_of(our_strands() + added).recover()
-    == Recovered { message: our_message(), missing: [], stray: [44, 45, 46, 47, 48] }
+    == Recovered { message: our_message(), missing: [], stray }
 }
 
 test "spares that were stored later don't make up for a lost strand" {
   ours = our_strands()
-  added = dna().encode_pool(our_message(), 7, 10)[44..].list()
-  expect reader_of(ours[..5] + ours[6..39] + added).recover() fails :failed_check
+  added = dna().encode_pool(our_message(), 7, 10)[strand_count..].list()
+  expect reader_of(ours[..5] + ours[6..needed] + added).recover() fails :failed_check
 }
 
 // Returns a strand of the empty message, whose N is 1, with any count of strands in its body. Only
 // a forger could make one whose place isn't below that count.
-fn forged_strand(strand_count: u16, place: u16) -> List<u8> {
-  share = layout.wrap(7, strand_count, [], layout.share_size(dna().data_size))
+fn forged_strand(count: u16, place: u16) -> List<u8> {
+  share = layout.wrap(7, count, [], layout.share_size(dna().data_size))
   dna().encode_block(layout.pack(Strand { pool: 7, needed: 1, place, share }, dna().data_size))
 }
 
@@ -154,10 +140,9 @@ test "each place of a message is missing or had a read of that very strand, and 
   (message, ours) = pools[0]
 
   // The N lowest reads are ours, and each place above them is unread or from any of the pools.
-  needed = code.encode_pool(message, 7, 0).size
-  lowest = rng.sample(List.filled_by(ours.size, place => place), needed).sorted()
+  lowest = rng.sample(places(0, ours.size), code.encode_pool(message, 7, 0).size).sorted()
   var reads = lowest.map(place => ours[place]), stray = List<Int>()
-  for place in lowest[needed - 1] + 1..needed + 20 {
+  for place in lowest[lowest.size - 1] + 1..lowest.size + 20 {
     strand = pools[rng.below(3)].1.get(place) else continue
     if rng.chance(0.3) { continue }
     for _ in 0..rng.between(1, 2) { reads.push(strand) }
@@ -165,31 +150,26 @@ test "each place of a message is missing or had a read of that very strand, and 
   }
 
   rng.shuffle(edit reads)
-  var reader = PoolReader.new(code, 7)
-  for received in reads {
-    reader.add(model.stutter(received, 3, rng.below(3), edit rng))
-  }
-
-  recovered = reader.recover()
+  stuttered = reads.map(received => model.stutter(received, 3, rng.below(3), edit rng))
+  recovered = reader_of(stuttered, code: code).recover()
   expect recovered.message == message
   expect recovered.stray == stray
-  expect recovered.missing
-    == List.filled_by(ours.size, place => place).filter(place => not reads.has(ours[place]))
+  expect recovered.missing == places(0, ours.size).filter(place => not reads.has(ours[place]))
 }
 
 test "an answer that one more read can cure isn't mixed" {
   (ours, other) = (our_strands(), other_strands())
-  var reader = reader_of(ours[..38] + [other[43]])
+  var reader = reader_of(ours[..needed - 1] + [other[needed + 4]])
   expect reader.recover() fails :failed_check
   expect reader.disputed() == []
 
-  reader.add(ours[39])
-  expect reader.recover()
-    == Recovered { message: our_message(), missing: [38, 40, 41, 42, 43], stray: [43] }
+  reader.add(ours[needed])
+  missing = [needed - 1] + places(needed + 1, strand_count)
+  expect reader.recover() == Recovered { message: our_message(), missing, stray: [needed + 4] }
 
-  reader.add(ours[43])
+  reader.add(ours[needed + 4])
   expect reader.recover() fails :mixed
-  expect reader.disputed() == [43]
+  expect reader.disputed() == [needed + 4]
   for strand in ours { reader.add(strand) }
   expect reader.recover() fails :mixed
 }

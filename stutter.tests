@@ -1,5 +1,5 @@
 import random
-import ./helpers { failure_text }
+import ./helpers { failure_text, flip, random_alphabet }
 import ./model
 
 fn nat(number: Size) -> Nat { Nat.from_u64(u64(number)) }
@@ -87,11 +87,9 @@ test "a block's data is its number, lowest byte first" {
 }
 
 fn any_code(edit rng: random.Rng) -> Code {
-  var bytes = List.filled_by(256, i => u8(i))
-  rng.shuffle(edit bytes)
-  radix = [2, 4, 256, rng.between(3, 255)][rng.below(4)]
+  alphabet = random_alphabet(edit rng)
   size = rng.between(1, 250)
-  Code.new(bytes[..radix], rng.between(1, min(size, [3, 8, 250][rng.below(3)])), size)
+  Code.new(alphabet, rng.between(1, min(size, [3, 8, 250][rng.below(3)])), size)
 }
 
 test "data survives repeats, and they're counted" (seed: u64, times: u8) {
@@ -260,7 +258,7 @@ test "a plain block that's read from its other side can give wrong data" {
   code = Code.new("ACGT", 3, 25)
   blocks = code.encode("Sample 7")
   expect blocks == [copy "AGACAAACTAGCCATCAAGACGATG".bytes, copy "AAACCCGGGTTTAGAAGCTCCTAGT".bytes]
-  flipped = model.flip(blocks[0], "ACGT", "TGCA")
+  flipped = flip(blocks[0])
   expect flipped == "CATCGTCTTGATGGCTAGTTTGTCT".bytes
   expect code.decode([flipped, blocks[1]])
     == Decoded { data: [0xc6, 0xef, 0xac, 0x8d, 0x53, 0xf8, 0x20, 0x37], repeats: 0 }

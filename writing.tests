@@ -1,7 +1,6 @@
 // Making a pool. reading.tests has the way back.
 
-import random
-import ./helpers { failure_text }
+import ./helpers { dna, failure_text, needed, our_strands }
 import ./model
 import ./stutter { BadPool, Code }
 
@@ -12,9 +11,9 @@ test "a pool is N + spares different blocks, the same each time" (
 ) {
   code = Code.new("ACGT", 3, each(65, 150))
   strands = code.encode_pool(message, pool, spares)
-  needed = strands.size - spares
-  expect 1 <= needed <= (message.size + 16).ceil_div(code.data_size - 12)
-  expect code.encode_pool(message, pool, 0).size == needed
+  without_spares = strands.size - spares
+  expect 1 <= without_spares <= (message.size + 16).ceil_div(code.data_size - 12)
+  expect code.encode_pool(message, pool, 0).size == without_spares
   expect Set.of(strands).size == strands.size
   expect code.encode_pool(message, pool, spares) == strands
   for strand in strands {
@@ -24,14 +23,12 @@ test "a pool is N + spares different blocks, the same each time" (
 }
 
 test "1,000 bytes need 39 blocks of 150 letters, and the empty message needs one" {
-  code = Code.new("ACGT", 3, 150)
-  var rng = random.new(1)
-  expect code.encode_pool(rng.bytes(1000), 7, 5).size == 39 + 5
-  expect code.encode_pool("", 0, 2).size == 3
+  expect our_strands().size == needed + 5
+  expect dna().encode_pool("", 0, 2).size == 3
 }
 
 test "a pool's settings are checked" {
-  code = Code.new("ACGT", 3, 150)
+  code = dna()
   pool = each(Int.min_value(), -1, 65_536, Int.max_value())
   expect code.encode_pool("", pool, 0) fails BadPool.bad_pool_number(pool)
   spares = each(Int.min_value(), -1)
@@ -41,7 +38,7 @@ test "a pool's settings are checked" {
 }
 
 test "a pool of over 65,535 strands is refused" {
-  code = Code.new("ACGT", 3, 150)
+  code = dna()
   for spares in [65_535, Int.max_value()] {
     expect code.encode_pool("", 7, spares) fails BadPool.too_many_strands(1, spares)
   }
@@ -51,7 +48,7 @@ test "a pool of over 65,535 strands is refused" {
 }
 
 test "each refusal of a pool says what was wrong" {
-  code = Code.new("ACGT", 3, 150)
+  code = dna()
   expect failure_text(() => Code.new("ACGT", 3, 64).encode_pool("", -1, -1))
     == "a pool needs blocks that hold 16 bytes, and these hold 15"
   expect failure_text(() => code.encode_pool("", 65_536, -1))
