@@ -322,7 +322,7 @@ Only tested:
   compared with Lagrange's formula, and tried for every choice out of nine strands and at every size
   of transform. test/large_pools.stet tries a megabyte, and pools of 65,535 strands.
 - That each place of a message is either missing or had a good read of that very strand, never
-  both, and that the stray places are just those with another strand. sorting.tests draws rival
+  both, and that the stray places are just those with another strand. rivals.tests draws rival
   pools that share some strands, and compares both lists with what `encode_pool` made.
 - That the same strands give the same message, whichever side they were read from. flipping.tests
   flips reads at random, and compares the answer with that of a reader without partners.

@@ -3,8 +3,8 @@
 import codec
 import random
 import ./helpers {
-  dna, failure_text, flip, give_in_pieces, give_whole_or_in_pieces, needed, other_strands,
-  our_message, our_strands, places, random_alphabet, random_pool_code, reader_of, strand_count,
+  dna, failure_text, flip, give_in_pieces, give_whole_or_in_pieces, needed, our_message,
+  our_strands, places, random_alphabet, random_pool_code, reader_of, strand_count,
 }
 import ./model
 import ./stutter { BadPool, Code, PoolReader, ReadCounts, Recovered }
@@ -62,12 +62,6 @@ test "another pool's flipped strands are foreign, and a read that's half flipped
 
   expect reader.recover() fails :nothing_found
   expect reader.counts == ReadCounts { foreign: strand_count, unreadable: 3 }
-}
-
-test "a flipped strand of another message is mixed" {
-  ours = our_strands()
-  other = other_strands()
-  expect reader_of(ours + [flip(other[10])], "TGCA").recover() fails :mixed
 }
 
 test "a letter may be its own partner" {

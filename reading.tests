@@ -1,12 +1,13 @@
-// Reading one message's pool, as its strands stand. writing.tests has the way there.
+// Reading one message's pool. flipping.tests has reads of the other side, and rivals.tests has
+// several messages with one pool number.
 
 import random
 import ./helpers {
-  dna, failure_text, give_whole_or_in_pieces, needed, other_strands, our_message, our_strands,
-  places, random_alphabet, random_pool_code, reader_of, strand_count,
+  dna, failure_text, flip, give_whole_or_in_pieces, needed, our_message, our_strands, places,
+  random_alphabet, random_pool_code, reader_of, strand_count,
 }
 import ./model
-import ./stutter { BadPool, Code, NoMessage, PoolReader, ReadCounts, Recovered }
+import ./stutter { BadPool, Code, NoMessage, PoolReader, ReadCounts, ReadKind, Recovered }
 
 test "a pool is read backward, with a copy of each strand that has repeats" {
   var rng = random.new(0), reader = reader_of([])
@@ -61,45 +62,6 @@ test "the blocks of a plain message are unreadable" {
   expect reader_of(blocks).counts == ReadCounts { unreadable: blocks.size }
 }
 
-test "two messages with one pool number fail the check of the whole, or are mixed" {
-  ours = our_strands()
-  other = other_strands()
-  expect reader_of(ours[..20] + other[20..needed]).recover() fails :failed_check
-  expect reader_of(ours + [other[10]]).recover() fails :mixed
-  expect reader_of([other[10]] + ours).recover() fails :mixed
-}
-
-test "a message that's stored again with another count of spares is another message" {
-  ours = our_strands()
-  again = dna().encode_pool(our_message(), 7, 6)
-  expect reader_of(ours + again).recover() fails :mixed
-  expect reader_of(ours[..needed - 1] + [again[needed]]).recover() fails :failed_check
-}
-
-test "a disagreement comes ahead of too few, and the counting goes on" {
-  ours = our_strands()
-  same_place = other_strands()[1]
-  other_size = dna().encode_pool("", 7, 5)[2]
-  var reader = reader_of([ours[1], each(same_place, other_size)])
-  expect reader.recover() fails :mixed
-  for strand in ours { reader.add(strand) }
-  expect reader.recover() fails :mixed
-  expect reader.counts == ReadCounts { good: strand_count + 2 }
-}
-
-test "the message comes from the lowest places, whatever order they were read in" {
-  message = our_message()
-  ours = our_strands()
-  other = other_strands()
-  is_reversed = each(false, true)
-  above = ours[1..=needed] + [other[needed + 4]]
-  missing = [0] + places(needed + 1, strand_count)
-  expect reader_of(if is_reversed { above.reversed() } else { above }).recover()
-    == Recovered { message, missing, stray: [needed + 4] }
-  below = [other[0]] + ours[1..]
-  expect reader_of(if is_reversed { below.reversed() } else { below }).recover() fails :failed_check
-}
-
 test "any one strand gives the empty message" {
   (place, missing) = each((0, [1, 2]), (1, [0, 2]), (2, [0, 1]))
   var reader = PoolReader.new(dna(), 0)
@@ -130,6 +92,29 @@ test "a read in pieces waits for its end, and a bad one doesn't spoil the next" 
   reader.finish()
   expect reader.recover().missing == [2]
   expect reader.counts == ReadCounts { good: 2, unreadable: 2 }
+}
+
+test "asking about reads counts none of them, and doesn't disturb one that's in pieces" {
+  ours = our_strands()
+  has_partners = each(true, false)
+  var reader = if has_partners { reader_of([], "TGCA") } else { reader_of([]) }
+  reader.push(ours[0][..75])
+
+  var rng = random.new(0)
+  flipped = model.stutter(flip(ours[3]), 3, 1, edit rng)
+  last = model.stutter(ours[needed + 4], 3, 1, edit rng)
+  expect reader.inspect(last) == :good(needed, needed + 4)
+  expect reader.inspect(flipped)
+    == if has_partners { ReadKind.good(needed, 3) } else { :unreadable }
+  expect reader.inspect(dna().encode_pool(our_message(), 8, 5)[3]) == :foreign
+  expect reader.inspect([]) == :unreadable
+  expect reader.inspect(ours[3][1..]) == :unreadable
+  expect reader.counts == ReadCounts {}
+  expect reader.recover() fails :nothing_found
+
+  reader.push(ours[0][75..])
+  reader.finish()
+  expect reader.counts == ReadCounts { good: 1 }
 }
 
 test "the last of 65,535 strands gives the empty message" {
@@ -199,49 +184,4 @@ test "any N strands give the message, with any code, repeats and company" (
 
   expect reader.recover() == Recovered { message, missing: shuffled[..spares].sorted() }
   expect reader.counts == counts
-}
-
-// Two of the messages have an N of 3, and differ at every place. The third has an N of 2.
-const rivals: List<Text> = ["abcdef", "ghijkl", "m"]
-
-data Origin { rival: Size, place: Int }
-
-fn model_disputed(origins: [Origin]) -> List<Int> {
-  [0, 1, 2, 3, 4].filter(place => Set.of(origins).count(origin => origin.place == place) > 1)
-}
-
-// The ticket's list of answers, worked out from where each read came from.
-fn model_answer(origins: [Origin]) -> Recovered fails NoMessage {
-  first = origins.first() else fail :nothing_found
-  for a in origins {
-    for b in origins {
-      if (a.rival == 2) != (b.rival == 2) or (a.place == b.place and a != b) { fail :mixed }
-    }
-  }
-
-  wanted = if first.rival == 2 { 2 } else { 3 }
-  different = Set.of(origins).keys().sorted_by(origin => origin.place)
-  if different.size < wanted { fail :too_few(wanted - different.size) }
-  rival = different[0].rival
-  if different[..wanted].any(origin => origin.rival != rival) { fail :failed_check }
-  missing = [0, 1, 2, 3, 4].filter(place => not origins.has(Origin { rival, place }))
-  stray = different.filter(origin => origin.rival != rival).map(origin => origin.place)
-  Recovered { message: copy rivals[rival].bytes, missing, stray }
-}
-
-test "every four reads of three messages with one pool number get the model's answer" {
-  code = Code.new("ACGT", 3, 65)
-  pools = rivals.map(message => code.encode_pool(message, 7, if message.size == 1 { 3 } else { 2 }))
-  choices = List.filled_by(15, i => u8(i))
-  for order in model.all_strings(choices, each(1..=4)) {
-    origins = order.map(choice => Origin { rival: choice / 5, place: choice % 5 })
-    reader = reader_of(origins.map(origin => pools[origin.rival][origin.place]), code: code)
-    expect reader.disputed() == model_disputed(origins)
-    wanted = model_answer(origins) catch reason {
-      expect reader.recover() fails reason
-      continue
-    }
-
-    expect reader.recover() == wanted
-  }
 }
