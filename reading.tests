@@ -62,6 +62,38 @@ test "the blocks of a plain message are unreadable" {
   expect reader_of(blocks).counts == ReadCounts { unreadable: blocks.size }
 }
 
+test "strands are unreadable in lowercase, with a line feed, or with the alphabet reordered" {
+  strands = our_strands()
+  reader = each(
+    reader_of(strands.map(strand => strand.lower_ascii())),
+    reader_of(strands.map(strand => concat([strand, "\n"]))),
+    reader_of(strands, code: Code.new("ACTG", 3, 150)),
+  )
+  expect reader.counts == ReadCounts { unreadable: strand_count }
+  expect reader.recover() fails :nothing_found
+}
+
+// The reads in the next two tests have the pool number 7, a share of zeros and a right check.
+test "a read with an N of 0, or a place of 65,535, is unreadable" {
+  received = each(
+    "ATCACTTCCCGGCCTTAGTCGAGAAATGAGGGGTGATGTTACGATTAGCTGGCTATACCAAACCC",
+    "GAACACCTTTACTCCTGGTTTATCCCAGCCTGTCACGTCAGGAGCTCGCGGCATAAGCGTAAAGT",
+  )
+  var reader = PoolReader.new(Code.new("ACGT", 3, 65), 7)
+  expect reader.inspect(received) == :unreadable
+  reader.add(received)
+  expect reader.counts == ReadCounts { unreadable: 1 }
+}
+
+test "a read with an N of 1 and a place of 65,534 is good, even if it holds no message" {
+  received = "CTGGATTGGTTGGCCAGGAACATAAAAGGGTACGATATTGATCCGAGTGTCTTGACACGTTCAGT"
+  var reader = PoolReader.new(Code.new("ACGT", 3, 65), 7)
+  expect reader.inspect(received) == :good(1, 65_534)
+  reader.add(received)
+  expect reader.counts == ReadCounts { good: 1 }
+  expect reader.recover() fails :failed_check
+}
+
 test "any one strand gives the empty message" {
   (place, missing) = each((0, [1, 2]), (1, [0, 2]), (2, [0, 1]))
   var reader = PoolReader.new(dna(), 0)

@@ -124,6 +124,71 @@ test "spares that were stored later don't make up for a lost strand" {
   expect reader_of(ours[..5] + ours[6..needed] + added).recover() fails :failed_check
 }
 
+test "a message that's stored again shares all but its first strand and its spares" {
+  message = our_message()
+  (first, again) = (our_strands(), dna().encode_pool(message, 7, 10))
+  expect first[1..needed] == again[1..needed]
+
+  spares = places(needed, strand_count)
+  expect reader_of([first[0]] + again[1..needed]).recover()
+    == Recovered { message, missing: spares }
+
+  var reader = reader_of([again[0]] + first[1..needed])
+  missing = places(needed, needed + 10)
+  expect reader.recover() == Recovered { message, missing }
+  for strand in first[needed..] { reader.add(strand) }
+  expect reader.recover() == Recovered { message, missing, stray: spares }
+}
+
+test "a flipped strand of another message is stray or disputed, but only with partners" {
+  (message, ours, spare) = (our_message(), our_strands(), needed + 2)
+  reads = ours[..needed] + [flip(other_strands()[spare])]
+  missing = places(needed, strand_count)
+
+  var reader = reader_of(reads, "TGCA")
+  expect reader.recover() == Recovered { message, missing, stray: [spare] }
+  expect reader.counts == ReadCounts { good: needed + 1, flipped: 1 }
+  reader.add(ours[spare])
+  expect reader.recover() fails :mixed
+  expect reader.disputed() == [spare]
+
+  one_sided = reader_of(reads)
+  expect one_sided.recover() == Recovered { message, missing }
+  expect one_sided.counts == ReadCounts { good: needed, unreadable: 1 }
+}
+
+test "rivals don't disturb another pool in the same tube" {
+  tube = our_strands() + other_strands() + dna().encode_pool(our_message(), 8, 5)
+  mixed = reader_of(tube)
+  expect mixed.recover() fails :mixed
+  expect mixed.counts == ReadCounts { good: 2 * strand_count, foreign: strand_count }
+  expect mixed.disputed() == places(0, strand_count)
+
+  apart = reader_of(tube, pool: 8)
+  expect apart.recover() == Recovered { message: our_message(), missing: [], stray: [] }
+  expect apart.counts == ReadCounts { good: strand_count, foreign: 2 * strand_count }
+  expect apart.disputed() == []
+}
+
+test "a reader that's copied in the middle of a read shares nothing with its copy" {
+  ours = our_strands()
+  var original = reader_of(ours[..needed - 1])
+  original.push(ours[needed - 1][..75])
+
+  var copied = copy original
+  copied.finish()
+  copied.add(other_strands()[0])
+  original.push(ours[needed - 1][75..])
+  original.finish()
+
+  expect original.recover()
+    == Recovered { message: our_message(), missing: places(needed, strand_count) }
+  expect original.counts == ReadCounts { good: needed }
+  expect copied.recover() fails :mixed
+  expect copied.disputed() == [0]
+  expect copied.counts == ReadCounts { good: needed, unreadable: 1 }
+}
+
 // Returns a strand of the empty message, whose N is 1, with any count of strands in its body. Only
 // a forger could make one whose place isn't below that count.
 fn forged_strand(count: u16, place: u16) -> List<u8> {

@@ -68,6 +68,15 @@ test "a byte outside the alphabet is rejected" {
   expect code.decode_number(each("NACGT", "ACGTN", "ACNGNGT")) fails :unknown_letter('N')
 }
 
+test "lowercase letters and line endings aren't accepted, and a wrong length is reported first" {
+  code = Code.new("ACGT", 3, 20)
+  block = "AAACGAGAAGCCTGGTCTAA"
+  expect code.encode_block("data") == block.bytes
+  expect code.decode_block(block.lower_ascii()) fails :unknown_letter(97)
+  expect code.decode_block(block.lower_ascii()[..19]) fails :too_short(19)
+  expect code.decode_block("{block}\n") fails :too_long
+}
+
 test "a block holds as many whole bytes as the count allows" {
   // With no room for a repeat, every string is a block.
   expect Code.new("ACGT", 8, 8).data_size == 2
@@ -245,8 +254,8 @@ test "blocks that don't end a message are told so, whether any are missing, extr
   }
 }
 
-// A plain block has no checksum, so these two can't be told from good input. README.md warns of
-// both.
+// A plain block has no checksum, so none of the rest can be told from good input. README.md warns
+// of each.
 test "stutters of other lengths can pass for one repeat, and give wrong data" {
   code = Code.new("ACGT", 3, 25)
   expect code.encode("Hello") == [copy "AGGGTAGGACTGCGAACAGGGGCGC".bytes]
@@ -262,4 +271,16 @@ test "a plain block that's read from its other side can give wrong data" {
   expect flipped == "CATCGTCTTGATGGCTAGTTTGTCT".bytes
   expect code.decode([flipped, blocks[1]])
     == Decoded { data: [0xc6, 0xef, 0xac, 0x8d, 0x53, 0xf8, 0x20, 0x37], repeats: 0 }
+}
+
+test "an alphabet in another order gives wrong data" {
+  expect Code.new("ACTG", 3, 20).decode_block("AAACGAGAAGCCTGGTCTAA")
+    == Decoded { data: [0xe9, 0x4e, 0x7a, 0x9a], repeats: 0 }
+}
+
+test "a lost last block goes unnoticed if the one before it ends like a message" {
+  code = Code.new("ACGT", 3, 20)
+  blocks = code.encode([1, 2, 3, 0x80, 5])
+  expect blocks == [copy "AAACTGTGTGCTCATTGAGT".bytes, copy "AAACCCGGGTTTGAGTGAAT".bytes]
+  expect code.decode(blocks[..1]) == Decoded { data: [1, 2, 3], repeats: 0 }
 }
