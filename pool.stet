@@ -107,9 +107,6 @@ fn Code.pool_number(self, pool: Int) -> u16 fails BadPool {
   u16.of(pool) else fail :bad_pool_number(pool)
 }
 
-pub type Recovered = gathering.Recovered
-pub type NoMessage = gathering.NoMessage
-
 pub data ReadCounts {
   good: Int = 0,        // Strands of this pool number, with any repeats.
   foreign: Int = 0,     // Such strands of other pool numbers.
@@ -215,30 +212,15 @@ pub fn PoolReader.inspect(self, received: [u8]) -> ReadKind {
 
 // Returns the places where good reads disagree about what the place holds, in rising order.
 pub fn PoolReader.disputed(self) -> List<Int> {
-  claim gathering.are_rising(result)
+  claim agreement.are_rising(result)
   claim every place: Int {
-    result.has(place) == gathering.is_disputed(@good_strands(), place)
+    result.has(place) == agreement.is_disputed(@good_strands(), place)
   }
 
   claim never panics
   claim terminates
 
   @gathered.disputed_places()
-}
-
-// Returns the message, as far as the reads so far can tell. More can be given afterward.
-pub fn PoolReader.recover(self) -> Recovered fails NoMessage {
-  spec strands = @good_strands()
-
-  claim if fails reason { gathering.is_refusal(reason, strands) }
-  claim if succeeds {
-    gathering.are_enough(strands) and gathering.lists_fit(result, strands)
-  }
-
-  claim never panics
-  claim terminates
-
-  @gathered.recover()
 }
 
 fn PoolReader.take_read(edit self, reducer: Reducer) {

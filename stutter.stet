@@ -6,9 +6,10 @@
 
 pub module
 
-part meaning, pool, proofs/stutter
+part meaning, pool, pool_meaning, recovery, proofs/stutter
 
 import big { Nat }
+import ./agreement
 import ./alphabet { Alphabet }
 import ./bytewise
 import ./counting
