@@ -6,7 +6,7 @@ import ./layout { Strand }
 pub type Gathering {
   pub readonly pool: u16,
   pub readonly share_size: Size,
-  pub readonly needed: u16 = 0,  // The N of the first strand.
+  pub readonly needed: u16? = none,  // The N of the first strand.
   pub readonly shares: Map<u16, List<u8>> = Map(),  // The first that was seen for each place.
   has_other_needed: Bool = false,  // Whether a later strand had another N.
   disputed: Set<u16> = Set(),  // The places where a later strand had another share.
@@ -19,8 +19,9 @@ pub type Gathering {
   claim every _, share in @shares { share.size == @share_size }
   claim every place: u16 { @shares.has(place) == has_place(@seen, place) }
 
-  claim if @seen.size > 0 { @needed == @seen[0].needed and @needed >= 1 }
-  claim @has_other_needed == any strand in @seen { strand.needed != @needed }
+  claim (@needed is none) == (@seen.size == 0)
+  claim if @needed is some(first) { first == @seen[0].needed and first >= 1 }
+  claim @has_other_needed == any strand in @seen { strand.needed != @seen[0].needed }
   claim every place: u16 { @disputed.has(place) == is_disputed(@seen, place) }
   claim every strand in @seen {
     @disputed.has(strand.place) or @shares.get(strand.place) == strand.share
@@ -42,8 +43,8 @@ pub fn Gathering.add(edit self, take strand: Strand) {
   claim terminates
 
   @seen = proof_only(@seen + [strand])
-  if @shares.is_empty() { @needed = strand.needed }
-  if strand.needed != @needed { @has_other_needed = true }
+  if @needed is none { @needed = strand.needed }
+  if @needed != strand.needed { @has_other_needed = true }
   match @shares.get(strand.place) {
     some(share) => if share != strand.share { @disputed.add(strand.place) }
     none => @shares[strand.place] = strand.share

@@ -40,87 +40,70 @@ pub fn PoolReader.recover(self) -> Recovered fails NoMessage {
   claim never panics
   claim terminates
 
-  gathered = @gathered
-  if gathered.shares.is_empty() { fail :nothing_found }
-  if gathered.is_mixed() { fail :mixed }
-  if gathered.shares.size < gathered.needed {
-    fail :too_few(gathered.needed - gathered.shares.size)
-  }
+  needed = @gathered.needed else fail :nothing_found
+  if @gathered.is_mixed() { fail :mixed }
+  if @gathered.shares.size < needed { fail :too_few(needed - @gathered.shares.size) }
 
   // Taking the lowest places makes the answer the same for any order of reads.
-  places = gathered.shares.keys().sorted()
+  read_places = @gathered.shares.keys().sorted()
+  lowest = read_places[..needed].map(place => Share { place, bytes: @gathered.shares[place] })
+  body = erasure.first_shares(needed, lowest, @gathered.share_size)
+  contents = layout.unwrap(@gathered.pool, body) else fail :failed_check
 
-  // There are at most 2^16 places, and each has a share.
-  proof pigeonhole_in_range(gathered.shares.keys(), place => Int(place), 0, 1 << 16)
-  prove every place in places { gathered.shares.has(place) }
-  known = places[..gathered.needed].map(place => Share { place, bytes: gathered.shares[place] })
-  body = erasure.first_shares(gathered.needed, known, gathered.share_size)
-  contents = layout.unwrap(gathered.pool, body) else fail :failed_check
-  own = own_places(gathered, known, places[gathered.needed..], contents.strand_count)
+  is_confirmed = confirm_places(@gathered, lowest, contents.strand_count)
   Recovered {
     message: contents.message,
-    missing: missing_places(own, contents.strand_count),
-    stray: stray_places(own, places),
+    missing: unconfirmed(List.filled_by(contents.strand_count, place => u16(place)), is_confirmed),
+    stray: unconfirmed(read_places, is_confirmed),
   }
 }
 
-// Returns the places that had a read of this very message. It came from the `known` shares, so only
-// those at the `higher` places have to be worked out and compared.
-fn own_places(gathered: Gathering, known: [Share], higher: [u16], strand_count: u16) -> Set<u16> {
-  proved require every share in known {
+// Says, for each of a message's places, whether it had a read of that very strand. The message came
+// from the `lowest` shares, so only the others have to be worked out and compared.
+fn confirm_places(gathered: Gathering, lowest: [Share], strand_count: u16) -> List<Bool> {
+  proved require every share in lowest {
     gathered.shares.has(share.place) and share.bytes.size == gathered.share_size
   }
 
-  proved require higher.size <= 1 << 16, every place in higher { gathered.shares.has(place) }
-
-  claim every place: u16 {
-    if result.has(place) { gathered.shares.has(place) and place < strand_count }
+  claim result.size == strand_count
+  claim every place in 0..strand_count {
+    if result[place] { gathered.shares.has(u16(place)) }
   }
 
   claim never panics
   claim terminates
 
-  var own = Set.of(known.map(share => share.place).filter(place => place < strand_count))
-  spares = higher.filter(place => place < strand_count)
-  wanted = erasure.other_shares(spares, known, gathered.share_size)
-  for at, place in spares {
-    if gathered.shares[place] == wanted.chunk(at, gathered.share_size) { own.add(place) }
+  var is_confirmed = List.filled(strand_count, false)
+  for share in lowest {
+    if share.place < strand_count { is_confirmed[share.place] = true }
   }
 
-  own
+  others = List
+    .filled_by(strand_count, place => u16(place))
+    .filter(place => not is_confirmed[place] and gathered.shares.has(place))
+  wanted = erasure.other_shares(others, lowest, gathered.share_size)
+  for at, place in others {
+    is_confirmed[place] = gathered.shares[place] == wanted.chunk(at, gathered.share_size)
+  }
+
+  is_confirmed
 }
 
-fn missing_places(own: Set<u16>, strand_count: u16) -> List<Int> {
-  claim agreement.are_rising(result)
-  claim every place: Int {
-    result.has(place) == (0 <= place < strand_count and not own.has(u16(place)))
-  }
-
-  claim never panics
-
-  var missing = List<Int>()
-  for place in 0..strand_count {
-    if not own.has(u16(place)) { missing.push(place) }
-  }
-
-  missing
-}
-
-fn stray_places(own: Set<u16>, places: [u16]) -> List<Int> {
+// Keeps the places that aren't confirmed, which includes any past the message's last.
+fn unconfirmed(places: [u16], is_confirmed: [Bool]) -> List<Int> {
   proved require every at in 1..places.size { places[at - 1] < places[at] }
 
   claim agreement.are_rising(result)
   claim every place: Int {
-    result.has(place)
-      == any read_place in places { read_place == place and not own.has(read_place) }
+    result.has(place) == any given in places { given == place and is_confirmed.get(given) != true }
   }
 
   claim never panics
 
-  var stray = List<Int>()
+  var kept = List<Int>()
   for place in places {
-    if not own.has(place) { stray.push(place) }
+    if is_confirmed.get(place) != true { kept.push(place) }
   }
 
-  stray
+  kept
 }
