@@ -6,7 +6,7 @@
 
 pub module
 
-part meaning, pool, pool_meaning, recovery, proofs/stutter
+part meaning, pool, pool_meaning, pool_reader, pool_writer, recovery, proofs/stutter
 
 import big { Nat }
 import ./agreement
@@ -18,7 +18,7 @@ import ./gathering { Gathering }
 import ./layout { Strand }
 import ./numbering { Numbering }
 import ./padding
-import ./partners as pairing { Partners }
+import ./partners { Partners, are_partners }
 import ./reducer { Reducer }
 import ./roots
 

@@ -95,6 +95,6 @@ pub proof fn a_flip_loses_nothing(reader: PoolReader, received: [u8]) {
   claim reader.code().root(flipped).size == reader.code().root(received).size
 
   if reader.partners is some(paired) {
-    pairing.a_flip_has_the_flipped_root(paired, received, reader.code().repeat_length)
+    partners.a_flip_has_the_flipped_root(paired, received, reader.code().repeat_length)
   }
 }
