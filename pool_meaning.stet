@@ -18,7 +18,7 @@ pub spec fn Code.has_label(self, block: [u8], pool: Int, needed: Int, place: Int
     and strand.place == place
 }
 
-pub spec fn PoolReader.code(self) -> Code { @decoder.code }
+pub spec fn PoolReader.code(self) -> Code { @code }
 
 pub spec fn PoolReader.pool(self) -> Int { @gathered.pool }
 
@@ -26,7 +26,7 @@ pub spec fn PoolReader.pool(self) -> Int { @gathered.pool }
 internal spec fn PoolReader.good_strands(self) -> [Strand] { @gathered.seen }
 
 // The letters that have been pushed since the last `finish`.
-pub spec fn PoolReader.unfinished(self) -> [u8] { @decoder.received() }
+pub spec fn PoolReader.unfinished(self) -> [u8] { @reducer.seen }
 
 pub spec fn PoolReader.has_partners(self) -> Bool { @partners is not none }
 

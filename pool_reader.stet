@@ -20,12 +20,13 @@ type Verdict = good(strand: Strand, is_flipped: Bool) | foreign | unreadable
 // seen, so copies, bad reads and repeats take no memory.
 pub type PoolReader {
   pub readonly counts: ReadCounts = ReadCounts {},
-  decoder: Decoder,
+  code: Code,
+  reducer: Reducer,  // It has the read that's being given in pieces.
   partners: Partners?,
   gathered: Gathering,
 }
-  claim @decoder.code.data_size >= layout.min_data_size
-  claim @gathered.share_size == layout.share_size(@decoder.code.data_size)
+  claim @code.can_read(@reducer), @code.data_size >= layout.min_data_size
+  claim @gathered.share_size == layout.share_size(@code.data_size)
 
 // With `partners`, a read may be of either side. They're a letter for each letter of the alphabet,
 // in its order, as "TGCA" is for "ACGT".
@@ -59,7 +60,7 @@ pub fn PoolReader.new(code: Code, pool: Int, partners: [u8]? = none) -> PoolRead
     none => none
   }
 
-  PoolReader { decoder: Decoder.new(code), partners: paired, gathered }
+  PoolReader { code, reducer: code.new_reducer(), partners: paired, gathered }
 }
 
 // Takes a whole read. This doesn't disturb one that's being given in pieces.
@@ -68,7 +69,7 @@ pub fn PoolReader.add(edit self, received: [u8]) {
   claim never panics except [Reducer.count_repeats, add_repeats, count_read]
   claim terminates
 
-  @take_read(Reducer.of(received, @decoder.code.repeat_length, @decoder.code.block_size))
+  @take_read(@code.reduce(received))
 }
 
 // Takes the next letters of a read that comes in pieces. It doesn't count until `finish` is called.
@@ -80,7 +81,7 @@ pub fn PoolReader.push(edit self, letters: [u8]) {
   claim never panics except [Reducer.count_repeats]
   claim terminates
 
-  @decoder.push(letters)
+  @reducer.push(letters)
 }
 
 // Ends the read that was pushed. The next push starts a new one.
@@ -91,7 +92,7 @@ pub fn PoolReader.finish(edit self) {
   claim never panics except [add_repeats, count_read]
   claim terminates
 
-  @take_read(@decoder.end_block())
+  @take_read(replace(edit @reducer, @code.new_reducer()))
 }
 
 // Says how a whole read would count, without counting it.
@@ -99,7 +100,7 @@ pub fn PoolReader.inspect(self, received: [u8]) -> ReadKind {
   claim never panics except [Reducer.count_repeats]
   claim terminates
 
-  match @judge(Reducer.of(received, @decoder.code.repeat_length, @decoder.code.block_size)) {
+  match @judge(@code.reduce(received)) {
     :good(strand, _) => :good(strand.needed, strand.place)
     :foreign => :foreign
     :unreadable => :unreadable
@@ -122,7 +123,7 @@ pub fn PoolReader.disputed(self) -> List<Int> {
 fn PoolReader.take_read(edit self, reducer: Reducer) {
   proved require @code().can_read(reducer)
 
-  claim @is_after_read(old self, reducer.seen), identical(@decoder, old @decoder)
+  claim @is_after_read(old self, reducer.seen), identical(@reducer, old @reducer)
   claim never panics except [add_repeats, count_read]
   claim terminates
 
@@ -162,13 +163,12 @@ fn PoolReader.judge(self, reducer: Reducer) -> Verdict {
     partners.a_flip_has_the_flipped_root(paired, received, @code().repeat_length)
   }
 
-  code = @decoder.code
   root = reducer.root() else return :unreadable
-  as_given = code.strand_of(root, reducer.seen)
+  as_given = @code.strand_of(root, reducer.seen)
   if as_given is some(strand) and strand.pool == @gathered.pool { return :good(strand, false) }
 
   other_side: Strand? = match @partners {
-    some(paired) => code.strand_of(paired.flip(root), proof_only(flipped))
+    some(paired) => @code.strand_of(paired.flip(root), proof_only(flipped))
     none => none
   }
 

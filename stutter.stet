@@ -242,7 +242,7 @@ pub fn Code.decode_block(self, received: [u8]) -> Decoded fails Rejected {
   claim never panics except [Reducer.count_repeats]
   claim terminates
 
-  @decode_reduced(Reducer.of(received, @repeat_length, @block_size))
+  @decode_reduced(@reduce(received))
 }
 
 // Returns how many strings of block_size letters have no doubled stretch.
@@ -282,7 +282,7 @@ pub fn Code.decode_number(self, received: [u8]) -> DecodedNumber fails Rejected 
   claim never panics except [Reducer.count_repeats]
   claim terminates
 
-  reducer = Reducer.of(received, @repeat_length, @block_size)
+  reducer = @reduce(received)
   number = @number_of(reducer.root() else fail :too_long, proof_only(received))
   proof bytewise.reversing_swaps_the_ends(number)
   DecodedNumber { number: Nat.from_bytes(number.reversed()), repeats: reducer.repeats }
@@ -356,6 +356,13 @@ fn Code.number_of(self, root: [u8], received: ProofOnly<List<u8>>) -> List<u8> f
   @numbering.number_of(digits)
 }
 
+fn Code.new_reducer(self) -> Reducer { Reducer.new(@repeat_length, @block_size) }
+
+// Removes the repeats from a whole block or read.
+fn Code.reduce(self, received: [u8]) -> Reducer {
+  Reducer.of(received, @repeat_length, @block_size)
+}
+
 spec fn Code.can_read(self, reducer: Reducer) -> Bool {
   reducer.is_valid() and reducer.repeat_length == @repeat_length and reducer.max_size == @block_size
 }
@@ -375,7 +382,7 @@ pub fn Decoder.new(code: Code) -> Decoder {
   claim never panics
   claim terminates
 
-  Decoder { code, reducer: Reducer.new(code.repeat_length, code.block_size) }
+  Decoder { code, reducer: code.new_reducer() }
 }
 
 // Takes the next letters of the current block. Any fault in them is reported by `finish`.
@@ -398,11 +405,6 @@ pub fn Decoder.finish(edit self) -> Decoded fails Rejected {
   claim never panics
   claim terminates
 
-  finished = @end_block()
+  finished = replace(edit @reducer, @code.new_reducer())
   @code.decode_reduced(finished)
-}
-
-// Starts a new block, and returns the reducer of the one that was pushed.
-fn Decoder.end_block(edit self) -> Reducer {
-  replace(edit @reducer, Reducer.new(@code.repeat_length, @code.block_size))
 }
