@@ -13,8 +13,8 @@ pub data ReadCounts {
 // What a caller is told about a read. `needed` is the N on its label.
 pub type ReadKind = good(needed: Int, place: Int) | foreign | unreadable
 
-// What a read counts as.
-type Verdict = good(strand: Strand, is_flipped: Bool) | foreign | unreadable
+// The strand that a read holds, and whether the read had to be flipped to show it.
+data Found { strand: Strand, is_flipped: Bool }
 
 // Recovers a pool's message from reads in any order. It keeps one share for each place that it has
 // seen, so copies, bad reads and repeats take no memory.
@@ -75,7 +75,7 @@ pub fn PoolReader.add(edit self, received: [u8]) {
 // Takes the next letters of a read that comes in pieces. It doesn't count until `finish` is called.
 pub fn PoolReader.push(edit self, letters: [u8]) {
   claim @unfinished() == (old self).unfinished() + letters
-  claim identical(@code(), (old self).code()), identical(@gathered, old @gathered)
+  claim identical(@code, old @code), identical(@gathered, old @gathered)
   claim @counts == old @counts, identical(@partners, old @partners)
   claim never allocates
   claim never panics except [Reducer.count_repeats]
@@ -100,11 +100,8 @@ pub fn PoolReader.inspect(self, received: [u8]) -> ReadKind {
   claim never panics except [Reducer.count_repeats]
   claim terminates
 
-  match @judge(@code.reduce(received)) {
-    :good(strand, _) => :good(strand.needed, strand.place)
-    :foreign => :foreign
-    :unreadable => :unreadable
-  }
+  found = @find_strand(@code.reduce(received)) else return :unreadable
+  if @is_ours(found.strand) { :good(found.strand.needed, found.strand.place) } else { :foreign }
 }
 
 // Returns the places where good reads disagree about what the place holds, in rising order.
@@ -121,59 +118,60 @@ pub fn PoolReader.disputed(self) -> List<Int> {
 }
 
 fn PoolReader.take_read(edit self, reducer: Reducer) {
-  proved require @code().can_read(reducer)
+  proved require @code.can_read(reducer)
 
   claim @is_after_read(old self, reducer.seen), identical(@reducer, old @reducer)
   claim never panics except [add_repeats, count_read]
   claim terminates
 
-  match take @judge(reducer) {
-    :good(strand, is_flipped) => {
+  match take @find_strand(reducer) {
+    some(found) if @is_ours(found.strand) => {
       count_read(edit @counts.good)
-      if is_flipped { count_read(edit @counts.flipped) }
+      if found.is_flipped { count_read(edit @counts.flipped) }
       @counts.repeats = add_repeats(@counts.repeats, reducer.repeats)
-      @gathered.add(strand)
+      @gathered.add(found.strand)
     }
-    :foreign => count_read(edit @counts.foreign)
-    :unreadable => count_read(edit @counts.unreadable)
+    some(_) => count_read(edit @counts.foreign)
+    none => count_read(edit @counts.unreadable)
   }
 }
 
+fn PoolReader.is_ours(self, strand: Strand) -> Bool { strand.pool == @gathered.pool }
+
+// Returns the strand that a read holds on either side, and prefers one of this pool.
+//
 // A repeat is still a repeat from the other side, so only the root has to be flipped. That's how a
 // read can come in pieces, and be of any length.
-fn PoolReader.judge(self, reducer: Reducer) -> Verdict {
-  proved require @code().can_read(reducer)
+fn PoolReader.find_strand(self, reducer: Reducer) -> Found? {
+  proved require @code.can_read(reducer)
 
   spec received = reducer.seen
   spec flipped = @flipped(received)
 
-  claim (result is :good(_, _)) == (@is_good_side(received) or @is_good_side(flipped))
-  claim (result is :unreadable)
-    == (@code().strand_in(received) is none and @code().strand_in(flipped) is none)
-  claim if result is :good(strand, is_flipped) {
-    is_flipped != @is_good_side(received)
-      and @code().strand_in(if is_flipped { flipped } else { received }) == strand
-      and @code().has_repeats(received, reducer.repeats)
+  claim (result is none) == (@code.strand_in(received) is none and @code.strand_in(flipped) is none)
+  claim if result is some(found) {
+    @is_ours(found.strand) == (@is_good_side(received) or @is_good_side(flipped))
+      and (if @is_ours(found.strand) { found.is_flipped != @is_good_side(received) })
+      and @code.strand_in(if found.is_flipped { flipped } else { received }) == found.strand
+      and @code.has_repeats(received, reducer.repeats)
   }
 
   claim never panics
   claim terminates
 
   proof if @partners is some(paired) {
-    partners.a_flip_has_the_flipped_root(paired, received, @code().repeat_length)
+    partners.a_flip_has_the_flipped_root(paired, received, @code.repeat_length)
   }
 
-  root = reducer.root() else return :unreadable
+  root = try reducer.root()
   as_given = @code.strand_of(root, reducer.seen)
-  if as_given is some(strand) and strand.pool == @gathered.pool { return :good(strand, false) }
-
-  other_side: Strand? = match @partners {
-    some(paired) => @code.strand_of(paired.flip(root), proof_only(flipped))
-    none => none
+  is_good_as_given = as_given is some(strand) and @is_ours(strand)
+  if not is_good_as_given and @partners is some(paired) {
+    other_side = @code.strand_of(paired.flip(root), proof_only(flipped))
+    if other_side is some(strand) { return Found { strand, is_flipped: true } }
   }
 
-  if other_side is some(strand) and strand.pool == @gathered.pool { return :good(strand, true) }
-  if as_given is none and other_side is none { :unreadable } else { :foreign }
+  Found { strand: try as_given, is_flipped: false }
 }
 
 // Returns the strand that's left once the repeats are removed, whichever pool it's of.
