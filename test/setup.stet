@@ -1,11 +1,11 @@
 // Whatever its settings, Code.new either stays within its limit on memory or refuses.
 
 import stutter { Code }
-import ./peak { peak_memory }
+import ./peak { check_peak, measurable_limit }
 
 fn main() {
   // The peak never falls, so the smaller limit comes first. The other is the default.
-  for limit in [50_000_000, 1 << 30] {
+  for limit in [measurable_limit(50_000_000), measurable_limit(1 << 30)] {
     for (radix, repeat_length) in [(256, 2), (2, 100), (4, 3), (5, 1)] {
       try_ever_larger_codes(radix, repeat_length, limit)
     }
@@ -27,10 +27,6 @@ fn try_ever_larger_codes(radix: Size, repeat_length: Size, limit: Size) {
 fn is_made(radix: Size, repeat_length: Size, size: Int, limit: Size) -> Bool {
   alphabet = List.filled_by(radix, i => u8(i))
   _ = Code.new(alphabet, repeat_length, size, limit) catch _ { return false }
-  peak = peak_memory()
-  if peak > limit {
-    panic("a block of {size}, with {radix} letters, took {peak} bytes")
-  }
-
+  check_peak("a block of {size}, with {radix} letters,", limit)
   true
 }
