@@ -2,6 +2,7 @@
 
 import random
 import stutter { Code, Decoder, PoolReader }
+import /test/dna { flip }
 
 fn main() {
   Console.print("Millions of letters a second. Damaged blocks have a repeat for every ten letters.")
@@ -84,34 +85,29 @@ fn time_endless_repeats() {
 
 fn time_a_pool() {
   code = Code.new("ACGT", 3, 150)
-  var rng = random.new(1), reader = PoolReader.new(code, 7)
+  var rng = random.new(1)
   message = rng.bytes(1_000_000)
   start = Clock.monotonic()
   strands = code.encode_pool(message, 7, 4000)
-  stored = Clock.monotonic()
-  for strand in strands[4000..] { reader.add(strand) }
-  if reader.recover().message != message { panic("wrong answer") }
-  (storing, reading) = (stored - start, Clock.monotonic() - stored)
+  storing = Clock.monotonic() - start
+  reading = time_to_read(code, strands[4000..], message)
   Console.print("A megabyte's pool took {storing.ms()}ms to store, and {reading.ms()}ms to read.")
 
   // With more than N places, the others have to be worked out too, to see whether they're stray.
-  var with_more = PoolReader.new(code, 7)
-  more_start = Clock.monotonic()
-  for strand in strands[2000..] { with_more.add(strand) }
-  if with_more.recover().message != message { panic("wrong answer") }
-  Console.print("With 2,000 strands to spare, it took {(Clock.monotonic() - more_start).ms()}ms.")
+  with_more = time_to_read(code, strands[2000..], message)
+  Console.print("With 2,000 strands to spare, it took {with_more.ms()}ms.")
 
   // Each of these is tried as it stands first, so it's the slowest kind of good read.
-  flipped = strands[4000..].map(flip)
-  var two_sided = PoolReader.new(code, 7, partners: "TGCA")
-  flipped_start = Clock.monotonic()
-  for received in flipped { two_sided.add(received) }
-  if two_sided.recover().message != message { panic("wrong answer") }
-  Console.print("With every read flipped, it took {(Clock.monotonic() - flipped_start).ms()}ms.")
+  flipped = time_to_read(code, strands[4000..].map(flip), message, partners: "TGCA")
+  Console.print("With every read flipped, it took {flipped.ms()}ms.")
 }
 
-fn flip(letters: [u8]) -> List<u8> {
-  letters.reversed().map(letter => "TGCA"["ACGT".find(letter) else panic("that isn't DNA")])
+fn time_to_read(code: Code, reads: [List<u8>], message: [u8], partners: [u8]? = none) -> Duration {
+  var reader = PoolReader.new(code, 7, partners)
+  start = Clock.monotonic()
+  for received in reads { reader.add(received) }
+  if reader.recover().message != message { panic("wrong answer") }
+  Clock.monotonic() - start
 }
 
 fn row(cells: [Text]) -> Text { cells.map(cell => cell.pad_start(9)).join("") }

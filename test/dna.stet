@@ -1,4 +1,4 @@
-// What the scripts that flip reads share.
+// What the scripts and the benchmark share to flip reads.
 
 // Returns what a read of the other side gives.
 pub fn flip(letters: [u8]) -> List<u8> {
