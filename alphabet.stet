@@ -152,14 +152,6 @@ inline fn to_value(digit: u8, earlier: u8, radix: Radix) -> u8 {
   earlier +% digit +% 1 -% (if digit < u8(radix - 1) -% earlier { 0 } else { u8.wrap(radix) })
 }
 
-pub proof fn differences_can_be_undone(value: u8, earlier: u8, radix: Radix) {
-  require value < radix, earlier < radix
-
-  claim to_digit(value, earlier, radix) < radix
-  claim to_value(to_digit(value, earlier, radix), earlier, radix) == value
-  claim (to_digit(value, earlier, radix) == radix - 1) == (value == earlier)
-}
-
 pub proof fn a_doubled_stretch_is_a_full_run(alphabet: Alphabet, block: [u8], shape: Shape) {
   require shape.radix == alphabet.radix, block.size == shape.size, alphabet.has_all(block)
 

@@ -8,6 +8,7 @@
 // P × L', so dividing by L' gives P.
 
 import ./field { Exponent }
+import ./layout
 import ./polynomial { Levels }
 
 pub data Share { place: u16, bytes: List<u8> }
@@ -16,7 +17,7 @@ pub data Share { place: u16, bytes: List<u8> }
 // have to have different places.
 pub fn first_shares(count: u16, known: [Share], share_size: Size) -> List<u8> {
   require count >= 1, share_size % 2 == 0, every share in known { share.bytes.size == share_size }
-  require share_size <= 1 << 30  // No block is nearly this large.
+  require share_size <= layout.max_data_size
 
   claim result.size == count * share_size
   claim never panics
@@ -45,7 +46,7 @@ pub fn first_shares(count: u16, known: [Share], share_size: Size) -> List<u8> {
 // Returns the shares of these places, end to end. None of them may be among the known ones.
 pub fn other_shares(places: [u16], known: [Share], share_size: Size) -> List<u8> {
   require share_size % 2 == 0, every share in known { share.bytes.size == share_size }
-  require places.size <= 1 << 16, share_size <= 1 << 30
+  require places.size <= 1 << 16, share_size <= layout.max_data_size
 
   claim result.size == places.size * share_size
   claim never panics

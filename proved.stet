@@ -5,7 +5,6 @@
 // numbering couldn't hide in them. This file has no "pub module" line, so users can't import it.
 
 import big { Nat }
-import ./padding
 import ./roots { has_no_doubled_stretch, is_stuttered }
 import ./stutter { Code, Decoded, Decoder, PoolReader }
 

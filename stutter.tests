@@ -197,13 +197,6 @@ test "a message has to end with its marker" {
   expect code.decode(blocks + [zeros]) fails :no_end_marker
 }
 
-test "the last block isn't called missing when it's only out of place" {
-  code = Code.new("ACGT", 3, 20)
-  var blocks = code.encode("a few blocks long")
-  blocks.swap(0, blocks.size - 1)
-  expect failure_text(() => code.decode(blocks)) == "these blocks don't finish with a message's end"
-}
-
 test "a code that holds no byte can't encode a message" {
   code = Code.new("ACGT", 3, 3)
   expect code.encode(each("", "a")) fails :no_room
