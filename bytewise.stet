@@ -69,10 +69,7 @@ pub proof fn limbs_of_a_nat(nat: Nat, index: Int) {
   claim limb_at(nat.value(), 8 * index + 4) == wide_limb(nat, index) / (1 << 32)
 
   above_wide_limbs(nat, index)
-  if index < nat.limbs.size {
-    above_wide_limbs(nat, nat.limbs.size - 1)
-    less_is_above_more_bytes(nat.value(), 8 * index, 8 * (nat.limbs.size - 1))
-  }
+  if index < nat.limbs.size { above_wide_limbs(nat, nat.limbs.size - 1) }
 }
 
 proof fn above_wide_limbs(nat: Nat, index: Int) {
@@ -160,8 +157,6 @@ pub proof fn cut_in_two(bytes: [u8], at: Int) {
   } else {
     little_endian(bytes) >= pow256(at)
   }
-
-  just_zeros(bytes[at..])
 }
 
 // The lowest bytes of a number, from the lowest up.

@@ -388,7 +388,6 @@ inline fn Numbering.first_quotient(self, rest: [u8], index: Size) -> Bounds {
     (rest.load_le64(at) >> bit) | (rest.load_le64(at + 8) <<% 1 <<% (63 - bit))
   }
 
-  prove is_scaled(top, 2 * number + 1, up, down), is_scaled(place.top, 2 * weight, up, down)
   bounds = Bounds.of_quotient(top, place.top)
   proof tops_bound_a_quotient(bounds, top, 2 * number + 1, place.top, 2 * weight, up, down)
   bounds

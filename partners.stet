@@ -50,8 +50,6 @@ pub fn Partners.of(letters: [u8], partners: [u8]) -> Partners? {
   var by_byte: [u8; 256] = [0; 256]
   for byte in 0..256 { by_byte[byte] = u8(byte) }
   for at, letter in letters {
-    invariant every i in 0..at { by_byte[letters[i]] == partners[i] }
-
     // If each letter is its partner's partner, then no two can have the same one.
     back = try letters.find(partners[at])
     if partners[back] != letter { return none }

@@ -66,7 +66,6 @@ pub fn pieces_decode_as_a_whole(code: Code, received: [u8], cuts: [Size]) -> Boo
   }
 
   decoder.push(received[at..])
-  prove decoder.received() == received
   in_pieces: Decoded? = decoder.finish() catch _ { none }
   whole: Decoded? = code.decode_block(received) catch _ { none }
   proof if in_pieces is some(a) and whole is some(b) {

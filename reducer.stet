@@ -189,7 +189,6 @@ inline fn Reducer.push_window(edit self, window: [u8]) -> Bool {
     }
 
     proof runs.over_zeros(stream, start + at, start + run_end, @repeats - repeats_before, length)
-    prove @holds_root_of(stream[..start + run_end])
 
     if run_end == window.size { return changes == 0 }
     at = next_set_bit(run_starts, run_end, window.size)

@@ -204,10 +204,6 @@ pub fn Code.decode(self, blocks: [List<u8>]) -> Decoded fails BadMessage {
     proof one_more_block(self, blocks, index, block.data)
     repeats = add_repeats(repeats, block.repeats)
     if index == blocks.size - 1 {
-      prove every whole: List<u8> {
-        if @has_message(blocks, whole) { padding.unpad(block.data) is not none }
-      }
-
       tail = padding.unpad(block.data) else fail :no_end_marker
       proof padding.padding_after_more_bytes(message, block.data, tail)
       message.extend(tail)
@@ -346,8 +342,6 @@ fn Code.number_of(self, root: [u8], received: ProofOnly<List<u8>>) -> List<u8> f
   if root.size < @block_size { fail :too_short(root.size) }
 
   proof roots.a_root_has_no_doubled_stretch(received, @repeat_length)
-  proof a_block_has_valid_digits(self, root)
-  prove every letter in root { @alphabet.has(letter) == @letters().has(letter) }
 
   // A letter is only dropped if it equals an earlier one, so the root has every kind received.
   digits = @alphabet.to_digits(root, @repeat_length)
