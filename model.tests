@@ -1,5 +1,5 @@
-// Slow and obvious models of what SPEC.md and FORMAT.md describe, and makers of test input. They
-// call none of the real code.
+// Slow and obvious models of what SPEC.md, README.md and FORMAT.md describe, and makers of test
+// input. They call none of the real code.
 
 import big { Nat }
 import random

@@ -1,8 +1,15 @@
-// The rules in NOTES.md, as laws about the calls that users make.
+// Laws about the calls that users make, with the numbers of their rules in NOTES.md. README.md says
+// which rules are only tested.
 //
-// The claims here say nothing of roots, digits or weights. They rest only on what roots.stet means
-// by a repeat (`is_stuttered`) and by a doubled stretch, so a slip in the decoding rule or in the
-// numbering couldn't hide in them. This file has no "pub module" line, so users can't import it.
+// The laws about blocks and plain messages say nothing of roots, digits or weights. They rest only
+// on what roots.stet means by a repeat (`is_stuttered`) and by a doubled stretch, so a slip in the
+// decoding rule or in the numbering couldn't hide in them.
+//
+// Those about reading a pool also rest on the terms in pool_meaning.stet, chiefly `strand_in`, for
+// the strand that a read holds, and `is_after_read`, for what a read does to a reader. A slip in
+// one of those could hide in them.
+//
+// This file has no "pub module" line, so users can't import it.
 
 import big { Nat }
 import ./roots { has_no_doubled_stretch, is_stuttered }

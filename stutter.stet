@@ -3,6 +3,10 @@
 // A repeat of length 3 turns GATTACA into GATTATTACA. A Code's blocks are the strings of one size
 // that have no such doubled stretch. Removing all the repeats from a string always leaves the same
 // thing, in whatever order it's done, so each block can be told from all that it turns into.
+//
+// This file has codes, blocks and plain messages, whose blocks the caller keeps in order. A *pool*
+// stores a message as labeled and checked blocks, which also survive being lost, shuffled or
+// damaged. pool_writer.stet makes one, and pool_reader.stet and recovery.stet read it.
 
 pub module
 
