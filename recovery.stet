@@ -78,9 +78,8 @@ fn confirm_places(gathered: Gathering, lowest: [Share], strand_count: u16) -> Li
     if share.place < strand_count { is_confirmed[share.place] = true }
   }
 
-  others = List
-    .filled_by(strand_count, place => u16(place))
-    .filter(place => not is_confirmed[place] and gathered.shares.has(place))
+  places = List.filled_by(strand_count, place => u16(place))
+  others = places.filter(place => not is_confirmed[place] and gathered.shares.has(place))
   wanted = erasure.other_shares(others, lowest, gathered.share_size)
   for at, place in others {
     is_confirmed[place] = gathered.shares[place] == wanted.chunk(at, gathered.share_size)
