@@ -78,8 +78,9 @@ fn confirm_places(gathered: Gathering, lowest: [Share], strand_count: u16) -> Li
     if share.place < strand_count { is_confirmed[share.place] = true }
   }
 
-  places = List.filled_by(strand_count, place => u16(place))
-  others = places.filter(place => not is_confirmed[place] and gathered.shares.has(place))
+  // There are at most 2^16 places.
+  proof pigeonhole_in_range(gathered.shares.keys(), place => Int(place), 0, 1 << 16)
+  others = gathered.shares.keys().filter(place => place < strand_count and not is_confirmed[place])
   wanted = erasure.other_shares(others, lowest, gathered.share_size)
   for at, place in others {
     is_confirmed[place] = gathered.shares[place] == wanted.chunk(at, gathered.share_size)
