@@ -28,28 +28,14 @@ None.
     change.
 
 ## Other rules that a user would notice
-- Blocks are numbered in dictionary order of their digits (FORMAT.md), which depend on the order of
-  the alphabet's letters.
-- A block's data is its number, lowest byte first. `data_size` is the most whole bytes that fit.
-- A message ends with the byte 0x80 and then zeros, so one that fills its blocks gets one more.
-  A missing last block goes unnoticed if the one before it happens to end that way.
-- The repeat length can't be more than the block size, since such a repeat could never happen.
+- Blocks are numbered in dictionary order of their digits, which FORMAT.md defines. A block's data
+  is its number, lowest byte first.
+- A plain message ends with the byte 0x80 and then zeros, so one that fills its blocks gets one
+  more. A missing last block goes unnoticed if the one before it happens to end that way.
 - A code with fewer than 256 blocks can number them, but can't encode a message.
-- Letters are bytes, so `a` isn't `A`, and a line ending isn't skipped.
 - A wrong length is reported ahead of an unknown letter. Blocks are counted from 0 in failures.
-- Each block is its own strand. A repeat that spans two isn't covered: in a plain message it's
-  usually rejected, but can give wrong data.
-- A plain message has no checksum, and can't be decoded in pieces. Pools are for that.
-- A pool is refused for the first of these that applies: its code's blocks hold under 16 bytes, its
-  number isn't from 0 to 65,535, its spares are negative, it would have over 65,535 strands. A
-  reader is refused for the first two, and then for bad partners. An empty list of partners is bad,
-  and isn't the same as giving none.
-- The message comes from the N lowest places read. If a pool number was used twice, and the other
-  message's strands were only read at higher places, the message is still given.
-- A message that's stored again with another count of spares is another message, so the two can be
-  mixed, or fail the check of the whole. A strand that both have counts for either.
-- With partners, good from either side comes ahead of foreign, and foreign from either side ahead of
-  unreadable. A read that's good from both sides is taken as it stands, so it isn't flipped.
+- An empty list of partners is bad, and isn't the same as giving none.
+- A strand that two messages of one pool number both have counts for either.
 - A place is disputed if its good reads have different shares, and their N plays no part. So two
   reads of one place with the same share and different Ns are mixed, but the place isn't disputed.
 - A reader whose answer is mixed goes on counting reads, and finding disputed places.
