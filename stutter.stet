@@ -209,6 +209,8 @@ pub fn Code.decode(self, blocks: [List<u8>]) -> Decoded fails BadMessage {
     repeats = add_repeats(repeats, block.repeats)
     if index == blocks.size - 1 {
       tail = padding.unpad(block.data) else fail :no_end_marker
+
+      // The last block's padding is that of the whole message.
       proof padding.padding_after_more_bytes(message, block.data, tail)
       message.extend(tail)
       return Decoded { data: message, repeats }
